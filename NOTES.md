@@ -1,0 +1,22 @@
+# Notes
+
+## Open questions
+SPEC.md leaves these open. Each has the answer that the game takes for now.
+
+- **When is a town finished?** When the leader is back on the bandstand's site with every piece, so
+  that the last dead end has to be backed out of too.
+- **Which marcher sets off a gag?** The one that it acts on: the first at a door, the middle one at
+  a plank, the last at a manhole.
+- **What is the middle of an even parade?** It has none, so the plank misses.
+- **What happens when the parade meets the policeman head on?** It marches over him. If he blocked
+  the way, he would cork every dead end.
+
+## Rules that must always hold
+1. I can about-face exactly when my letters read the same both ways, real word or not, and there
+   is no other way to back up.
+2. Every seeded town can be finished, and a seed always gives the same town. I set out as NOON,
+   and each piece is up a different dead end.
+3. Nothing moves until I do. A refused move, a typing mistake or a look at the map changes nothing.
+4. Undo puts everything back exactly as it was.
+5. Each accident does just what it says to my letters, and the parade stays in one piece.
+6. The finale replays the route that I really took, all of it, two moves to a frame.
