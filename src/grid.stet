@@ -1,0 +1,35 @@
+// Places and directions on the map. North is up, so y grows toward the south.
+
+pub data Spot { x: Int, y: Int }
+
+pub table Direction | dx: Int | dy: Int {
+  north             | 0       | -1
+  east              | 1       | 0
+  south             | 0       | 1
+  west              | -1      | 0
+}
+
+pub fn Spot.step(self, direction: Direction) -> Spot {
+  claim touches(self, result)
+
+  Spot { x: @x + direction.dx, y: @y + direction.dy }
+}
+
+// Two spots touch if they share a side.
+pub spec fn touches(a: Spot, b: Spot) -> Bool { (a.x - b.x).abs() + (a.y - b.y).abs() == 1 }
+
+// Returns none unless one step leads there.
+pub fn Spot.direction_to(self, other: Spot) -> Direction? {
+  claim (result is not none) == touches(self, other)
+  claim if result is some(direction) { @step(direction) == other }
+
+  for direction in Direction.all {
+    if @step(direction) == other { return direction }
+  }
+
+  none
+}
+
+expect Spot { x: 1, y: 1 }.step(:north) == Spot { x: 1, y: 0 }
+expect Spot { x: 1, y: 1 }.direction_to(Spot { x: 0, y: 1 }) == :west
+expect Spot { x: 1, y: 1 }.direction_to(Spot { x: 2, y: 2 }) is none

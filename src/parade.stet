@@ -1,0 +1,82 @@
+// The parade: its letters and where they stand, both listed from the leader to the last marcher.
+import ./grid { Spot, touches }
+
+pub type Letter = u8 where 'A' <= it <= 'Z'
+
+pub type Parade { pub readonly letters: List<Letter>, pub readonly spots: List<Spot> }
+  // Somebody is always left, and everybody has a place.
+  claim @letters.size >= 1 and @spots.size == @letters.size
+  // The parade is in one piece, and no two marchers share a spot.
+  claim is_single_file(@spots)
+
+pub spec fn is_single_file(spots: [Spot]) -> Bool {
+  (every i in 1..spots.size { touches(spots[i - 1], spots[i]) })
+    and (every i in 0..spots.size {
+      every j in 0..i { spots[i] != spots[j] }
+    })
+}
+
+pub spec fn reads_the_same_both_ways(letters: [Letter]) -> Bool {
+  every i in 0..letters.size { letters[i] == letters[letters.size - 1 - i] }
+}
+
+// A parade of one, which others can then join.
+pub fn Parade.new(letter: Letter, spot: Spot) -> Parade {
+  Parade { letters: [letter], spots: [spot] }
+}
+
+pub fn Parade.size(self) -> Size { @letters.size }
+pub fn Parade.front(self) -> Spot { @spots[0] }
+pub fn Parade.back(self) -> Spot { @spots[@spots.size - 1] }
+
+pub fn Parade.word(self) -> Text {
+  var word = ""
+  for letter in @letters { word.push(letter) }
+  word
+}
+
+pub fn Parade.is_palindrome(self) -> Bool {
+  claim result == reads_the_same_both_ways(@letters)
+
+  for i in 0..@letters.size / 2 {
+    invariant every k in 0..i { @letters[k] == @letters[@letters.size - 1 - k] }
+
+    if @letters[i] != @letters[@letters.size - 1 - i] { return false }
+  }
+
+  true
+}
+
+// Makes the last marcher the leader. Returns false if the letters don't allow it.
+pub fn Parade.about_face(edit self) -> Bool {
+  claim result == reads_the_same_both_ways(old @letters)
+  claim @spots == if result { (old @spots).reversed() } else { old @spots }
+
+  // Turning round never changes what the parade spells, or the letter that anybody wears.
+  claim @letters == old @letters
+  claim if result { @letters == (old @letters).reversed() }
+
+  if not @is_palindrome() { return false }
+  @spots.reverse()
+  true
+}
+
+// The leader steps to a free spot, and everybody else steps to where the one in front was.
+pub fn Parade.advance(edit self, to: Spot) {
+  proved require touches(@front(), to) and not @spots.has(to)
+  claim @letters == old @letters
+  claim @spots == [to] + (old @spots)[..@spots.size - 1]
+
+  @spots.insert(0, to)
+  _ = @spots.pop()
+}
+
+// The newcomer leads from where they stand, so nobody else moves.
+pub fn Parade.join_front(edit self, letter: Letter, at: Spot) {
+  proved require touches(@front(), at) and not @spots.has(at)
+  claim @letters == [letter] + old @letters
+  claim @spots == [at] + old @spots
+
+  @letters.insert(0, letter)
+  @spots.insert(0, at)
+}
