@@ -80,3 +80,35 @@ pub fn Parade.join_front(edit self, letter: Letter, at: Spot) {
   @letters.insert(0, letter)
   @spots.insert(0, at)
 }
+
+// A manhole's work.
+pub fn Parade.lose_last(edit self) {
+  proved require @size() >= 2
+  claim @letters == (old @letters)[..old @size() - 1]
+  claim @spots == (old @spots)[..old @size() - 1]
+
+  _ = @letters.pop()
+  _ = @spots.pop()
+}
+
+// A revolving door's work.
+pub fn Parade.swap_first_two(edit self) {
+  proved require @size() >= 2
+  claim @letters == [(old @letters)[1], (old @letters)[0]] + (old @letters)[2..]
+  claim @spots == old @spots
+
+  @letters.swap(0, 1)
+}
+
+// A plank's work. Those behind close ranks, so it's the last spot that empties.
+pub fn Parade.lose_middle(edit self) {
+  proved require @size() >= 3 and @size() % 2 == 1
+
+  // As many are kept from the front as from the back, and only one is lost.
+  claim @size() == old @size() - 1
+  claim @letters == (old @letters)[..@size() / 2] + (old @letters)[old @size() - @size() / 2..]
+  claim @spots == (old @spots)[..@size()]
+
+  _ = @letters.remove(@size() / 2)
+  _ = @spots.pop()
+}

@@ -15,6 +15,7 @@ fn symbol(prop: Prop) -> Text {
   match prop {
     :bystander(letter) => "{Char(letter.lower_ascii())} "
     :piece(_) => "$$"
+    :gag(gag) => gag.symbol
   }
 }
 

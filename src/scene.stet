@@ -1,14 +1,14 @@
 // Everything that can change in a town, and the rules for one move.
 import ./grid { Direction, Spot }
 import ./parade { Letter, Parade, reads_the_same_both_ways }
-import ./props { Piece, Prop }
+import ./props { Gag, Piece, Prop }
 import ./streets { Streets }
 
 pub data Scene { parade: Parade, props: Map<Spot, Prop> }
 
 pub type Move = march(Direction) | about_face | mark_time
 pub type Refusal = wall | own_parade | not_a_palindrome | finished
-pub type Incident = joined(Letter) | found(Piece) | turned
+pub type Incident = joined(Letter) | found(Piece) | turned | struck(Gag) | missed(Gag)
 
 // Something that happened in a move, and what the parade spelled before and after it.
 pub data Event { incident: Incident, before: Text, after: Text }
@@ -86,6 +86,54 @@ fn Scene.march(edit self, to: Spot, edit events: List<Event>) {
     @clear(to)
     @report(:found(piece), @parade.word(), edit events)
   }
+
+  // Each gag waits for its own marcher: the first, the middle one or the last.
+  middle = @parade.spots[@parade.size() / 2]
+  last = @parade.back()
+  @spring(:door, to, edit events)
+  @spring(:plank, middle, edit events)
+  @spring(:manhole, last, edit events)
+
+  // Closing ranks may have brought a new last marcher onto a manhole.
+  if @parade.back() != last { @spring(:manhole, @parade.back(), edit events) }
+}
+
+// Sets the gag off, if it's at that spot.
+fn Scene.spring(edit self, gag: Gag, at: Spot, edit events: List<Event>) {
+  claim @parade.front() == (old @parade).front()
+
+  if @props.get(at) != Prop.gag(gag) { return }
+  before = @parade.word()
+  if strike(edit @parade, gag) {
+    if not gag.lasts { @clear(at) }
+    @report(:struck(gag), before, edit events)
+  } else {
+    @report(:missed(gag), before, edit events)
+  }
+}
+
+// Returns false if the gag finds nobody to act on. None of them takes the only marcher.
+fn strike(edit parade: Parade, gag: Gag) -> Bool {
+  spec was = old parade.letters
+  claim result == (was.size >= 2 and (gag is not :plank or was.size % 2 == 1))
+  claim if not result { parade == old parade }
+  claim if result and gag is :manhole { parade.letters == was[..was.size - 1] }
+  claim if result and gag is :door { parade.letters == [was[1], was[0]] + was[2..] }
+  claim if result and gag is :plank {
+    parade.letters == was[..was.size / 2] + was[was.size / 2 + 1..]
+  }
+
+  claim parade.front() == (old parade).front()
+
+  if parade.size() == 1 { return false }
+  match gag {
+    :manhole => parade.lose_last()
+    :door => parade.swap_first_two()
+    :plank if parade.size() % 2 == 1 => parade.lose_middle()
+    :plank => return false
+  }
+
+  true
 }
 
 // This keeps the other props in order, so that scenes with the same props list them alike.

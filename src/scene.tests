@@ -29,3 +29,49 @@ test "a town is finished by bringing every piece back to the site" {
   expect town.scene.is_finished(town.streets)
   expect play(edit town, each("w", "f", "m")) fails :finished
 }
+
+fn words(events: [Event]) -> List<Text> { events.map(event => event.after) }
+
+test "a manhole waits for the last marcher, and holds only one" {
+  var town = sketch("NOON", "#4321_......#")
+  expect play(edit town, "eee").is_empty()
+  expect play(edit town, "e")
+    == [Event { incident: :struck(:manhole), before: "NOON", after: "NOO" }]
+  expect town.scene.props.is_empty()
+  expect play(edit town, "ee").is_empty()
+}
+
+test "a revolving door swaps the first two, each time that the leader goes through" {
+  var town = sketch("NOON", "#4321o%......#")
+  expect words(play(edit town, "ee")) == ["ONOON", "NOOON"]
+  expect words(play(edit town, "eeeeefw")) == ["NOOON", "ONOON"]
+}
+
+test "a plank takes the middle marcher, and the rest close ranks" {
+  var town = sketch("NOSON", "#54321=....#")
+  expect play(edit town, "ee").is_empty()
+  expect words(play(edit town, "e")) == ["NOON"]
+  expect town.scene.parade.spots.map(spot => spot.x) == [8, 7, 6, 5]
+}
+
+test "a plank swings through the gap in an even parade" {
+  var town = sketch("NOON", "#4321=......#")
+  expect play(edit town, "eeeeee")
+    == [Event { incident: :missed(:plank), before: "NOON", after: "NOON" }]
+}
+
+test "a plank and a manhole can strike on the same step" {
+  var town = sketch("ABCDE", "#54321_.=....#")
+  expect words(play(edit town, "eeeee")) == ["ABDE", "ABD"]
+}
+
+test "closing ranks onto a manhole is no escape" {
+  var town = sketch("ABCDE", "#54321_=....#")
+  expect words(play(edit town, "eeee")) == ["ABDE", "ABD"]
+}
+
+test "no gag harms a lone marcher" {
+  var town = sketch("N", "#1_%=.#")
+  expect words(play(edit town, "eeee")) == ["N", "N", "N"]
+  expect town.scene.props.size == 3
+}

@@ -2,6 +2,7 @@
 //
 //   #  wall     1 to 9  the marchers, from the leader     a to z  a bystander
 //   .  alley    &       the bandstand's site              $       a piece
+//   _  manhole  %       revolving door                    =       plank
 import ./grid { Spot }
 import ./parade { Letter, Parade }
 import ./props { Prop }
@@ -24,6 +25,9 @@ pub fn sketch(word: Str, drawing: Str) -> Sketch {
         '1'..='9' => marchers[Int(mark - '1')] = spot
         'a'..='z' => props[spot] = :bystander(letter(mark - 32))
         '$' => props[spot] = :piece(:roof)
+        '_' => props[spot] = :gag(:manhole)
+        '%' => props[spot] = :gag(:door)
+        '=' => props[spot] = :gag(:plank)
         '&' => site = spot
         else => {}
       }
