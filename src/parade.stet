@@ -112,3 +112,13 @@ pub fn Parade.lose_middle(edit self) {
   _ = @letters.remove(@size() / 2)
   _ = @spots.pop()
 }
+
+// The newcomer brings up the rear from where they stand, so nobody else moves.
+pub fn Parade.join_back(edit self, letter: Letter, at: Spot) {
+  proved require touches(@back(), at) and not @spots.has(at)
+  claim @letters == old @letters + [letter]
+  claim @spots == old @spots + [at]
+
+  @letters.push(letter)
+  @spots.push(at)
+}

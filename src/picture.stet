@@ -21,6 +21,10 @@ fn symbol(prop: Prop) -> Text {
 
 fn ground(streets: Streets, scene: Scene, spot: Spot) -> Text {
   if not streets.is_open(spot) { return "██" }
+  if scene.policeman is some(policeman) and policeman.at == spot {
+    return if policeman.dazed > 0 { "P*" } else { "P!" }
+  }
+
   if scene.props.get(spot) is some(prop) { return symbol(prop) }
   if spot == streets.site { "[]" } else { "  " }
 }

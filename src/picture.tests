@@ -11,3 +11,10 @@ test "a lone marcher faces no way" {
   town = sketch("N", "#1#")
   expect draw(town.streets, town.scene) == ["██N'██"]
 }
+
+test "the policeman sees stars after he's been marched over" {
+  var town = sketch("OO", "#21!...#")
+  expect draw(town.streets, town.scene) == ["██O O>P!      ██"]
+  _ = play(edit town, "eee")
+  expect draw(town.streets, town.scene) == ["██    P*O O>  ██"]
+}

@@ -4,11 +4,26 @@ import ./parade { Letter, Parade, reads_the_same_both_ways }
 import ./props { Gag, Piece, Prop }
 import ./streets { Streets }
 
-pub data Scene { parade: Parade, props: Map<Spot, Prop> }
+// The policeman is none once he has joined, since he's then a marcher like any other.
+pub data Scene { parade: Parade, props: Map<Spot, Prop>, policeman: Policeman? }
+
+// `dazed` counts the moves that he has yet to sit out.
+pub data Policeman { at: Spot, dazed: Size = 0 }
+
+pub const policeman_letter: Letter = 'P'
+const moves_to_recover = 3
 
 pub type Move = march(Direction) | about_face | mark_time
 pub type Refusal = wall | own_parade | not_a_palindrome | finished
-pub type Incident = joined(Letter) | found(Piece) | turned | struck(Gag) | missed(Gag)
+
+pub type Incident =
+  | joined(Letter)
+  | found(Piece)
+  | turned
+  | struck(Gag)
+  | missed(Gag)
+  | policeman_flattened
+  | policeman_joined
 
 // Something that happened in a move, and what the parade spelled before and after it.
 pub data Event { incident: Incident, before: Text, after: Text }
@@ -66,6 +81,7 @@ pub fn Scene.play(edit self, streets: Streets, move: Move) -> List<Event> {
     :mark_time => {}
   }
 
+  @move_policeman(streets, edit events)
   events
 }
 
@@ -134,6 +150,43 @@ fn strike(edit parade: Parade, gag: Gag) -> Bool {
   }
 
   true
+}
+
+// He takes one step for each move, so he only gains on a parade that isn't getting anywhere.
+fn Scene.move_policeman(edit self, streets: Streets, edit events: List<Event>) {
+  // All that he can do to the parade is to join its back, once.
+  claim @parade.front() == (old @parade).front()
+  claim if old @policeman is not none and @policeman is none {
+    @parade.letters == old @parade.letters + ['P']
+  } else {
+    @parade == old @parade
+  }
+
+  Policeman { at, dazed } = @policeman else return
+  if @parade.spots.has(at) {
+    if dazed == 0 { @report(:policeman_flattened, @parade.word(), edit events) }
+    @policeman = Policeman { at, dazed: moves_to_recover }
+  } else if dazed > 0 {
+    @policeman = Policeman { at, dazed: dazed - 1 }
+  } else if at.direction_to(@parade.back()) is not none {
+    before = @parade.word()
+    @parade.join_back(policeman_letter, at)
+    @policeman = none
+    @report(:policeman_joined, before, edit events)
+  } else {
+    @policeman = Policeman { at: @step_toward_back(streets, at) }
+  }
+}
+
+// He's too polite to push past a marcher or a bystander, and waits where he is.
+fn Scene.step_toward_back(self, streets: Streets, from: Spot) -> Spot {
+  for direction in Direction.all {
+    next = from.step(direction)
+    if not streets.is_nearer(next, from, @parade.back()) { continue }
+    if not @parade.spots.has(next) and @props.get(next) is not some(:bystander(_)) { return next }
+  }
+
+  from
 }
 
 // This keeps the other props in order, so that scenes with the same props list them alike.

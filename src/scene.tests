@@ -75,3 +75,36 @@ test "no gag harms a lone marcher" {
   expect words(play(edit town, "eeee")) == ["N", "N", "N"]
   expect town.scene.props.size == 3
 }
+
+test "the policeman never catches a parade that keeps marching" {
+  var town = sketch("NOON", "#!4321......#")
+  expect play(edit town, "eeeeee").is_empty()
+  expect town.scene.policeman == Policeman { at: Spot { x: 7, y: 0 } }
+}
+
+test "the policeman gains a step at each halt, and joins the back" {
+  var town = sketch("NOON", "#!..4321p.#")
+  expect words(play(edit town, "em")) == ["PNOON"]
+  expect play(edit town, "m")
+    == [Event { incident: :policeman_joined, before: "PNOON", after: "PNOONP" }]
+  expect town.scene.policeman is none
+  expect words(play(edit town, "f")) == ["PNOONP"]
+}
+
+test "a parade that meets the policeman marches over him, and he follows again" {
+  var town = sketch("NOON", "#............!.4321#")
+  expect play(edit town, "fw").map(event => event.incident) == [:turned, :policeman_flattened]
+  expect play(edit town, "wwwwwwwwww").is_empty()
+  expect town.scene.policeman == Policeman { at: Spot { x: town.scene.parade.back().x + 3, y: 0 } }
+}
+
+test "the policeman waits behind a bystander" {
+  var town = sketch("NOON", "#!s4321#")
+  expect play(edit town, "mmm").is_empty()
+  expect town.scene.policeman == Policeman { at: Spot { x: 1, y: 0 } }
+}
+
+test "a manhole is rid of the policeman for good" {
+  var town = sketch("NOON", "#!4321_......#")
+  expect words(play(edit town, "meeeeemmm")) == ["NOONP", "NOON"]
+}

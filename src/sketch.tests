@@ -3,10 +3,11 @@
 //   #  wall     1 to 9  the marchers, from the leader     a to z  a bystander
 //   .  alley    &       the bandstand's site              $       a piece
 //   _  manhole  %       revolving door                    =       plank
+//   !  the policeman
 import ./grid { Spot }
 import ./parade { Letter, Parade }
 import ./props { Prop }
-import ./scene { Event, Move, Scene }
+import ./scene { Event, Move, Policeman, Scene }
 import ./streets { Streets }
 
 pub data Sketch { streets: Streets, scene: Scene }
@@ -15,12 +16,12 @@ fn letter(byte: u8) -> Letter { Letter.of(byte) else panic("that isn't a capital
 
 pub fn sketch(word: Str, drawing: Str) -> Sketch {
   rows = drawing.lines()
-  var open = Set<Spot>(), props = Map<Spot, Prop>(), marchers = Map<Int, Spot>()
-  var site = Spot { x: -1, y: -1 }
+  var open = List<Spot>(), props = Map<Spot, Prop>(), marchers = Map<Int, Spot>()
+  var site = Spot { x: -1, y: -1 }, policeman: Policeman? = none
   for y, row in rows {
     for x, mark in row.bytes {
       spot = Spot { x, y }
-      if mark != '#' { open.add(spot) }
+      if mark != '#' { open.push(spot) }
       match mark {
         '1'..='9' => marchers[Int(mark - '1')] = spot
         'a'..='z' => props[spot] = :bystander(letter(mark - 32))
@@ -28,6 +29,7 @@ pub fn sketch(word: Str, drawing: Str) -> Sketch {
         '_' => props[spot] = :gag(:manhole)
         '%' => props[spot] = :gag(:door)
         '=' => props[spot] = :gag(:plank)
+        '!' => policeman = Policeman { at: spot }
         '&' => site = spot
         else => {}
       }
@@ -41,8 +43,8 @@ pub fn sketch(word: Str, drawing: Str) -> Sketch {
   }
 
   Sketch {
-    streets: Streets { width: rows[0].size, height: rows.size, open, site },
-    scene: Scene { parade, props },
+    streets: Streets(rows[0].size, rows.size, open, site),
+    scene: Scene { parade, props, policeman },
   }
 }
 

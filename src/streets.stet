@@ -1,9 +1,38 @@
 // The part of a town that never changes: where its alleys run, and where the bandstand stood.
 import ./grid { Direction, Spot }
 
-pub data Streets { width: Size, height: Size, open: Set<Spot>, site: Spot }
+pub type Streets {
+  pub readonly width: Size,
+  pub readonly height: Size,
+  pub readonly site: Spot,
+  // Each open spot has a number. The policeman needs distances on every move of every search, so
+  // they're worked out once, and looked up by those numbers.
+  numbers: Map<Spot, Size>,
+  distances: List<List<Int?>>,
+}
 
-pub fn Streets.is_open(self, spot: Spot) -> Bool { @open.has(spot) }
+pub fn Streets.new(width: Size, height: Size, open: [Spot], site: Spot) -> Streets {
+  var numbers = Map<Spot, Size>()
+  for number, spot in open { numbers[spot] = number }
+  neighbors = open.map(spot => Direction.all.filter_map(way => copy numbers.get(spot.step(way))))
+  distances = List.filled_by(open.size, number => distances_from(number, neighbors))
+  Streets { width, height, site, numbers, distances }
+}
+
+fn distances_from(start: Size, neighbors: [List<Size>]) -> List<Int?> {
+  var distances: List<Int?> = List.filled(neighbors.size, none)
+  var queue = Deque<(Size, Int)>()
+  queue.push_back((start, 0))
+  while queue.pop_front() is some((number, distance)) {
+    if distances[number] is not none { continue }
+    distances[number] = distance
+    for next in neighbors[number] { queue.push_back((next, distance + 1)) }
+  }
+
+  distances
+}
+
+pub fn Streets.is_open(self, spot: Spot) -> Bool { @numbers.has(spot) }
 
 pub fn Streets.exits(self, spot: Spot) -> List<Direction> {
   Direction.all.filter(direction => @is_open(spot.step(direction)))
@@ -11,3 +40,21 @@ pub fn Streets.exits(self, spot: Spot) -> List<Direction> {
 
 pub fn Streets.is_dead_end(self, spot: Spot) -> Bool { @is_open(spot) and @exits(spot).size == 1 }
 pub fn Streets.is_junction(self, spot: Spot) -> Bool { @is_open(spot) and @exits(spot).size > 2 }
+
+// The fewest steps between two spots, or none if no alley joins them.
+pub fn Streets.distance(self, from: Spot, to: Spot) -> Int? {
+  @distances[try @numbers.get(from)][try @numbers.get(to)]
+}
+
+// Whether a step to `next` is a step along a shortest way from `from` to `goal`.
+pub fn Streets.is_nearer(self, next: Spot, from: Spot, goal: Spot) -> Bool {
+  @distance(next, goal) is some(after) and @distance(from, goal) is some(before) and after < before
+}
+
+test "distances go round walls" {
+  open = [(0, 0), (0, 1), (1, 1), (2, 1), (2, 0), (4, 0)].map(((x, y)) => Spot { x, y })
+  streets = Streets(5, 2, open, open[0])
+  expect streets.distance(open[0], open[4]) == 4
+  expect streets.distance(open[0], open[5]) is none
+  expect streets.distance(open[0], Spot { x: 1, y: 0 }) is none
+}
