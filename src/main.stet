@@ -1,11 +1,20 @@
 // The Parade Backs Out, a puzzle that's played a line at a time.
-import ./grid { Spot }
-import ./parade { Parade }
+import cli
+import ./director
+import ./district { District, Reel }
+import ./picture
 
-fn main() {
-  var parade = Parade('N', Spot { x: 0, y: 0 })
-  parade.join_front('O', Spot { x: 1, y: 0 })
-  parade.join_front('O', Spot { x: 2, y: 0 })
-  parade.join_front('N', Spot { x: 3, y: 0 })
-  Console.print(parade.word())
+// Lead a parade of lettered marchers through a town of dead ends.
+data Options {
+  town: Int?,      // play town number N, which is the same every time
+  reel: Reel = 1,  // start at reel N
+}
+
+Options is cli.Cli { town as "--town N", reel as "--reel N" }
+
+fn main() -> u8 {
+  options = cli.read<Options>("parade") catch e { return cli.report(e) }
+  town = director.make_town(options.town else Random.below(10_000), District.all[options.reel - 1])
+  for row in picture.draw(town.streets, town.opening) { Console.print(row) }
+  0
 }
