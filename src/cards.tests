@@ -1,0 +1,35 @@
+test "a card names the victim and the new word" {
+  expect announce(Event { incident: :struck(:plank), before: "NOSON", after: "NOON" }, 1) == [
+    "╔═*══════════════════════════════════════════════════*═╗",
+    "║                Everybody ducks but S.                ║",
+    "║                ~ NOSON becomes NOON ~                ║",
+    "╚═*══════════════════════════════════════════════════*═╝",
+  ]
+}
+
+test "every disaster has a card, and every caption fits on it" {
+  word = each("NO", "NO".repeat(40))
+  for cue in -1..12 {
+    var cards: List<List<Text>> = [stuck(word, cue)]
+    incidents: List<scene.Incident> = [
+      :joined('S'),
+      :found(:weathercock),
+      :policeman_joined,
+      :policeman_flattened,
+    ]
+    for incident in incidents + Gag.all.map(gag => scene.Incident.struck(gag)) {
+      cards.push(announce(Event { incident, before: word, after: "S{word}" }, cue))
+    }
+
+    for lines in cards {
+      expect lines.size >= 4 and lines.all(line => line.char_count() == card_width + 2)
+    }
+  }
+}
+
+test "a gag that changes nothing gets just a line" {
+  expect announce(Event { incident: :struck(:door), before: "OON", after: "OON" }, 0)
+    == ["The door swaps the first two. Their own mothers couldn't tell."]
+}
+
+expect real_words.all(word => word == backward(word))
