@@ -1,0 +1,109 @@
+// Reads a typed line. The whole line is read before any of it is obeyed, so a mistake moves
+// nothing.
+import ./district { Reel }
+import ./grid { Direction }
+import ./scene { Move }
+
+pub type Order =
+  | move(Move)
+  | stride(Direction)  // march on until there's something to decide
+  | undo
+  | undo_accident
+
+pub type Command =
+  | orders(List<Order>)
+  | look
+  | help
+  | restart
+  | next
+  | reel(Reel)
+  | town(Int)
+  | quit
+
+pub type Mistake = unknown_word | bad_count | bad_reel | bad_town
+
+type Count = Int where 1 <= it <= 99
+
+// It fails with a Mistake.
+pub fn parse(line: Str) -> Command {
+  lowered = line.lower_ascii()
+  match lowered.words().list() {
+    [] | ["look"] | ["l"] => :look
+    ["help"] | ["?"] => :help
+    ["restart"] => :restart
+    ["next"] => :next
+    ["quit"] | ["q"] | ["exit"] => :quit
+    ["reel", number] =>
+      :reel(Reel.of(number.to_int() else fail Mistake.bad_reel) else fail Mistake.bad_reel)
+    ["reel", ..] => fail Mistake.bad_reel
+    ["town", number] => :town(number.to_int() else fail Mistake.bad_town)
+    ["town", ..] => fail Mistake.bad_town
+    else => :orders(line.words().list().flat_map(word => parse_orders(word)))
+  }
+}
+
+fn parse_orders(word: Str) -> List<Order> {
+  lowered = word.lower_ascii()
+  if Direction.from_name(lowered) is some(direction) { return [:move(:march(direction))] }
+  match lowered {
+    "about-face" | "reverse" => [:move(:about_face)]
+    "wait" => [:move(:mark_time)]
+    "undo" => [:undo]
+    else => parse_keys(word)
+  }
+}
+
+// Reads keys such as `3enF`, each of which may have a count before it.
+fn parse_keys(word: Str) -> List<Order> {
+  var orders = List<Order>(), digits = ""
+  for key in word.bytes {
+    if key is '0'..='9' {
+      digits.push(key)
+      continue
+    }
+
+    order = order_for(key) else fail Mistake.unknown_word
+    count = if digits.is_empty() { 1 } else { digits.to_int() else fail Mistake.bad_count }
+    orders.grow_by(Count.of(count) else fail Mistake.bad_count, order)
+    digits.clear()
+  }
+
+  if not digits.is_empty() { fail Mistake.bad_count }
+  orders
+}
+
+table order_for(key: u8) -> Order? {
+  'n'        => :move(:march(:north))
+  'e'        => :move(:march(:east))
+  's'        => :move(:march(:south))
+  'w'        => :move(:march(:west))
+  'N'        => :stride(:north)
+  'E'        => :stride(:east)
+  'S'        => :stride(:south)
+  'W'        => :stride(:west)
+  'f' or 'F' => :move(:about_face)
+  'm' or 'M' => :move(:mark_time)
+  'u'        => :undo
+  'U'        => :undo_accident
+  else       => none
+}
+
+fn key_for(move: Move) -> Str {
+  match move {
+    :march(direction) => direction.name.first_bytes(1)
+    :about_face => "f"
+    :mark_time => "m"
+  }
+}
+
+// Writes moves as a player would type them, as in `3e n f`.
+pub fn spell(moves: [Move]) -> Text {
+  var words = List<Text>()
+  for alike in moves.chunks_by(move => move) {
+    for run in alike.chunks(99) {
+      words.push(if run.size == 1 { key_for(run[0]) } else { "{run.size}{key_for(run[0])}" })
+    }
+  }
+
+  words.join(" ")
+}
