@@ -100,7 +100,7 @@ pub fn announce(event: Event, cue: Int) -> List<Text> {
   change = "{fitted(before)} becomes {fitted(after)}"
   match incident {
     :joined(letter) => captioned(bystander_captions, cue, letter, change)
-    :struck(gag) if before != after =>
+    :struck(gag) if event.is_accident() =>
       captioned(gag_captions(gag), cue, victim(gag, before), change)
     :struck(gag) | :missed(gag) => ["{anticlimax(gag, before)}"]
     :policeman_joined => captioned(policeman_captions, cue, 'P', change)

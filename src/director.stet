@@ -172,10 +172,10 @@ fn Rehearsal.shoot(self, props: [(Spot, Prop)], way_in: [Move]) -> Take? {
   shot
 }
 
-// Only an incident that changes the word is noted.
+// Only accidents are noted.
 fn Take.play(edit self, streets: Streets, move: Move) {
   for event in @after.play(streets, move) {
-    if event.before != event.after { @incidents.push(event.incident) }
+    if event.is_accident() { @incidents.push(event.incident) }
   }
 
   @moves.push(move)

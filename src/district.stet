@@ -31,3 +31,12 @@ pub fn District.star_turn(self) -> Incident {
     :precinct => :policeman_joined
   }
 }
+
+pub fn District.motto(self) -> Str {
+  match self {
+    :mews => "Where the rents are low, and some tenants lower."
+    :hotel_row => "Where one good turn undoes another."
+    :wharf => "Where it pays to keep your head down."
+    :precinct => "Where the Law is always right behind you."
+  }
+}

@@ -1,8 +1,9 @@
 // The Parade Backs Out, a puzzle that's played a line at a time.
 import cli
-import ./director
+import io
 import ./district { District, Reel }
-import ./picture
+import ./game { Game }
+import ./screen
 
 // Lead a parade of lettered marchers through a town of dead ends.
 data Options {
@@ -12,9 +13,25 @@ data Options {
 
 Options is cli.Cli { town as "--town N", reel as "--reel N" }
 
+// A town that's left to chance gets a number that's easy to pass on.
+const short_seeds = 10_000
+
 fn main() -> u8 {
   options = cli.read<Options>("parade") catch e { return cli.report(e) }
-  town = director.make_town(options.town else Random.below(10_000), District.all[options.reel - 1])
-  for row in picture.draw(town.streets, town.opening) { Console.print(row) }
+  var game = Game(options.town else Random.below(short_seeds), District.all[options.reel - 1])
+  print(screen.title() + game.opening_titles())
+
+  var input = io.stdin()
+  loop {
+    line = input.read_line() catch e { return io.report(2, "parade: {e}") }
+    reply = game.respond((line else break).utf8_lossy())
+    print(reply.lines)
+    if reply.is_over { break }
+  }
+
   0
+}
+
+fn print(lines: [Text]) {
+  for line in lines { Console.print(line) }
 }

@@ -16,3 +16,11 @@ pub table Piece | title: Str {
   roof          | "the roof"
   weathercock   | "the weathercock"
 }
+
+pub fn Gag.description(self) -> Str {
+  match self {
+    :manhole => "a manhole takes the last marcher, as they step on it, and is then full"
+    :door => "a revolving door swaps the first two, each time your leader goes through"
+    :plank => "a plank takes the middle marcher, as they pass it, if there is a middle"
+  }
+}

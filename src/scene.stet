@@ -28,6 +28,9 @@ pub type Incident =
 // Something that happened in a move, and what the parade spelled before and after it.
 pub data Event { incident: Incident, before: Text, after: Text }
 
+// An accident is anything that changes what the parade spells.
+pub fn Event.is_accident(self) -> Bool { @before != @after }
+
 pub fn Scene.pieces_left(self) -> Int { @props.count((_, prop) => prop is :piece(_)) }
 
 pub fn Scene.is_finished(self, streets: Streets) -> Bool {
@@ -51,6 +54,15 @@ pub fn Scene.refusal(self, streets: Streets, move: Move) -> Refusal? {
     :about_face => if @parade.is_palindrome() { none } else { :not_a_palindrome }
     :mark_time => none
   }
+}
+
+pub fn Scene.ways_on(self, streets: Streets) -> List<Direction> {
+  Direction.all.filter(direction => @refusal(streets, :march(direction)) is none)
+}
+
+// Whether the parade can go neither on nor back. The policeman might still come to its rescue.
+pub fn Scene.is_stuck(self, streets: Streets) -> Bool {
+  @refusal(streets, :about_face) is some(:not_a_palindrome) and @ways_on(streets).is_empty()
 }
 
 // Plays one move, and returns what happened in order. It fails with a Refusal.

@@ -1,0 +1,76 @@
+import ./sketch { sketch }
+
+fn game_in(word: Str, drawing: Str) -> Game {
+  town = sketch(word, drawing)
+  Game { seed: 0, district: :mews, film: Film(town.streets, town.scene) }
+}
+
+fn crooked_town() -> Game {
+  game_in(
+    "NOON",
+    """
+      #############
+      #&4321.##..s#
+      ######....###
+      ########.####
+      ########.$###
+      #############
+      """,
+  )
+}
+
+fn route(game: Game) -> Text { command.spell(game.film.route()) }
+
+test "a stride follows bends, and stops at a junction and before a bystander" {
+  var game = crooked_town()
+  _ = game.respond("E")
+  expect route(game) == "e s 2e"
+  _ = game.respond("E")
+  expect route(game) == "e s 3e n e" and game.film.now.parade.word() == "NOON"
+}
+
+test "a disaster gets its cards, and the orders after a refusal are dropped" {
+  var game = crooked_town()
+  lines = game.respond("EE e f u").lines
+  expect lines.any(line => line.contains("~ NOON becomes SNOON ~"))
+  expect lines.any(line => line.contains("~ SNOON is not NOONS ~"))
+  expect lines.has("No about-face: SNOON backward is NOONS.")
+  expect lines.last() == "Move 8. SNOON can't about-face. 1 piece to find. No way on."
+}
+
+test "U cranks back to just before the last accident, or else to the start" {
+  var game = crooked_town()
+  _ = game.respond("EE e mm")
+  expect game.respond("U").lines[0] == "Cranking back: SNOON is NOON again."
+  expect route(game) == "e s 3e n e"
+  expect game.respond("Uuu").lines.count(line => line.contains("first frame")) == 1
+  expect game == crooked_town()
+}
+
+test "a move that's undone and played again shows the same cards" {
+  var game = crooked_town()
+  _ = game.respond("EE")
+  first = game.respond("e")
+  _ = game.respond("u")
+  expect game.respond("e") == first
+}
+
+test "nothing moves for a line that isn't a move" {
+  var game = crooked_town()
+  _ = game.respond("e")
+  before = copy game
+  _ = game.respond(each("", "look", "help", "quit", "ssx", "s 0s", "n", "w", "n s", "reel 0"))
+  expect game == before
+}
+
+test "restart cranks the whole reel back" {
+  var game = crooked_town()
+  _ = game.respond("EE e")
+  _ = game.respond("restart")
+  expect game == crooked_town()
+}
+
+test "any line at all gets an answer" (lines: List<Text>) {
+  var game = crooked_town()
+  for line in lines { expect not game.respond(line).lines.is_empty() }
+}
