@@ -70,20 +70,22 @@ const real_words: List<Text> = [
   "MADAM",
 ]
 
+pub fn centered(line: Str, width: Size) -> Text {
+  require line.size <= width
+
+  (" ".repeat((width - line.size) / 2) + line).pad_end(width)
+}
+
 pub fn card(lines: [Text]) -> List<Text> {
   rule = "═".repeat(card_width - 6)
   var drawn: List<Text> = ["╔═*═{rule}═*═╗"]
-  for line in lines {
-    indent = " ".repeat((card_width - line.size) / 2)
-    drawn.push("║{(indent + line).pad_end(card_width)}║")
-  }
-
+  for line in lines { drawn.push("║{centered(line, card_width)}║") }
   drawn.push("╚═*═{rule}═*═╝")
   drawn
 }
 
 // A parade can outgrow any card, so a very long word loses its middle.
-fn fitted(word: Str) -> Text {
+pub fn fitted(word: Str) -> Text {
   if word.size <= 18 { word } else { "{word.first_bytes(8)}..{word.last_bytes(8)}" }
 }
 

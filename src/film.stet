@@ -58,3 +58,40 @@ pub fn undo_is_faithful(film: Film, move: Move) -> ProofOnly<Bool> {
   _ = rewound.undo()
   proof_only(identical(rewound, film))
 }
+
+// One picture of a replay, with the moves that led to it from the picture before.
+pub data Still { scene: Scene, moves: List<Frame> }
+
+// The town as it was after that many moves.
+pub fn Film.scene_after(self, moves: Size) -> Scene {
+  require moves <= @frames.size
+
+  if moves < @frames.size { @frames[moves].before } else { @now }
+}
+
+// The whole film, two moves to a picture. An odd move at the end has a picture to itself.
+pub fn Film.at_double_speed(self) -> List<Still> {
+  claim result.size == (@frames.size + 1) / 2
+  claim every i in 0..result.size { shows(self, result[i], i) }
+
+  var stills = List<Still>()
+  for i in 0..(@frames.size + 1) / 2 {
+    invariant stills.size == i and every k in 0..i { shows(self, stills[k], k) }
+
+    end = min(2 * i + 2, @frames.size)
+    stills.push(Still { scene: @scene_after(end), moves: copy @frames[2 * i..end] })
+  }
+
+  stills
+}
+
+spec fn shows(film: Film, still: Still, i: Int) -> Bool {
+  if i < 0 or 2 * i >= film.frames.size {
+    false
+  } else if 2 * i + 2 < film.frames.size {
+    identical(still.moves, film.frames[2 * i..2 * i + 2])
+      and identical(still.scene, film.frames[2 * i + 2].before)
+  } else {
+    identical(still.moves, film.frames[2 * i..]) and identical(still.scene, film.now)
+  }
+}

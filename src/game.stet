@@ -4,13 +4,15 @@ import ./command { Command, Mistake, Order }
 import ./director
 import ./district { District }
 import ./film { Film }
+import ./finale { Slide, finale }
 import ./grid { Direction }
 import ./scene { Event, Move, Refusal }
 import ./screen
 
 pub type Game { seed: Int, district: District, film: Film }
 
-pub data Reply { lines: List<Text>, is_over: Bool = false }
+// The finale, if there is one, comes after the lines.
+pub data Reply { lines: List<Text>, finale: List<Slide> = [], is_over: Bool = false }
 
 pub fn Game.new(seed: Int, district: District) -> Game {
   town = director.make_town(seed, district)
@@ -23,12 +25,12 @@ pub fn Game.opening_titles(self) -> List<Text> {
 
 pub fn Game.respond(edit self, line: Str) -> Reply {
   typed = command.parse(line) catch mistake { return Reply { lines: [screen.correction(mistake)] } }
-  Reply { lines: @obey(typed), is_over: typed is :quit }
+  @obey(typed)
 }
 
-fn Game.obey(edit self, typed: Command) -> List<Text> {
-  match typed {
-    :orders(orders) => @carry_out(orders)
+fn Game.obey(edit self, typed: Command) -> Reply {
+  lines = match typed {
+    :orders(orders) => return @carry_out(orders)
     :look => screen.legend(@district) + screen.view(@film)
     :help => screen.help()
     :restart => {
@@ -40,6 +42,8 @@ fn Game.obey(edit self, typed: Command) -> List<Text> {
     :town(seed) => @go_to(seed, @district)
     :quit => cards.card(["Please take your hats with you."])
   }
+
+  Reply { lines, is_over: typed is :quit }
 }
 
 fn Game.go_on(edit self) -> List<Text> {
@@ -56,7 +60,7 @@ fn Game.go_to(edit self, seed: Int, district: District) -> List<Text> {
 
 // The orders after a refused one are dropped, since they were meant for a parade that had obeyed
 // it.
-fn Game.carry_out(edit self, orders: [Order]) -> List<Text> {
+fn Game.carry_out(edit self, orders: [Order]) -> Reply {
   var lines = List<Text>()
   for order in orders {
     match order {
@@ -68,9 +72,13 @@ fn Game.carry_out(edit self, orders: [Order]) -> List<Text> {
       lines.push(screen.objection(reason, @film.now.parade.word()))
       break
     }
+
+    if @film.is_finished() {
+      return Reply { lines: lines + screen.view(@film), finale: finale(@film, @district) }
+    }
   }
 
-  lines + screen.view(@film)
+  Reply { lines: lines + screen.view(@film) }
 }
 
 fn Game.play(edit self, move: Move, edit lines: List<Text>) -> List<Event> {

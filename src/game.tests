@@ -74,3 +74,20 @@ test "any line at all gets an answer" (lines: List<Text>) {
   var game = crooked_town()
   for line in lines { expect not game.respond(line).lines.is_empty() }
 }
+
+test "the finale replays the route that stands, two moves to a picture" {
+  var game = game_in("NOON", "#&4321o%$#")
+  expect game.respond("fw 2u 3e f 2w").finale.is_empty()
+  slides = game.respond("w").finale
+  expect slides[1..slides.size - 1].map(slide => slide.lines) == [
+    ["│o│██[]N O O N>o %%$$██│o│", "│ │ Move 0             │ │"],
+    ["│o│██[]  N O O O N>$$██│o│", "│ │ Move 2: 2e   ONOON!   NOOON!│ │"],
+    ["│o│██[]    <NO O O%N ██│o│", "│ │ Move 4: e f        │ │"],
+    ["│o│██[]<NO O O N %%  ██│o│", "│ │ Move 6: 2w         │ │"],
+    ["│o│██<NO O O N   %%  ██│o│", "│ │ Move 7: w          │ │"],
+  ]
+  expect slides[slides.size - 1].lines.any(line => line.contains("~ 7 moves and 2 accidents ~"))
+
+  // It plays when the parade arrives, and not for each later line.
+  expect game.respond(each("w", "look", "u")).finale.is_empty()
+}

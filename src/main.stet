@@ -1,7 +1,9 @@
 // The Parade Backs Out, a puzzle that's played a line at a time.
 import cli
 import io
+import tasks
 import ./district { District, Reel }
+import ./finale { Slide }
 import ./game { Game }
 import ./screen
 
@@ -26,6 +28,7 @@ fn main() -> u8 {
     line = input.read_line() catch e { return io.report(2, "parade: {e}") }
     reply = game.respond((line else break).utf8_lossy())
     print(reply.lines)
+    project(reply.finale)
     if reply.is_over { break }
   }
 
@@ -34,4 +37,12 @@ fn main() -> u8 {
 
 fn print(lines: [Text]) {
   for line in lines { Console.print(line) }
+}
+
+// A pipe or a file gets the same lines, with no pauses.
+fn project(slides: [Slide]) {
+  for slide in slides {
+    print(slide.lines)
+    if Terminal.is_terminal(:output) { _ = tasks.sleep(slide.hold) }
+  }
 }

@@ -36,3 +36,13 @@ test "bad options are refused, and bytes that aren't text are just a mistake" wi
     expect run_command("", input: [255, 10]).stdout.ends_with("Type help for the orders.\n")
   })
 }
+
+test "on a terminal, the finale takes its time" with scenarios {
+  solution = director.make_town(7, :mews).solution
+  with_game(() => {
+    process = start_command("--town 7", has_terminal: true)
+    process.type_text("{command.spell(solution)}\n")
+    expect not becomes_true(3s, () => process.terminal_output().contains("END OF REEL 1"))
+    expect becomes_true(1m, () => process.terminal_output().contains("END OF REEL 1"))
+  })
+}

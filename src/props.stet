@@ -12,8 +12,8 @@ pub table Gag | symbol: Str | lasts: Bool {
 
 pub table Piece | title: Str {
   steps         | "the steps"
-  railing       | "the railing"
   roof          | "the roof"
+  railing       | "the railing"
   weathercock   | "the weathercock"
 }
 

@@ -1,0 +1,74 @@
+// The finale: the player's own route as a strip of film, and then the bandstand.
+import ./cards
+import ./command
+import ./district { District }
+import ./film { Film, Frame }
+import ./picture
+import ./props { Piece }
+import ./scene { Scene }
+import ./streets { Streets }
+
+// Some lines, and how long a terminal should rest on them. The pictures of a replay are all the
+// same height, so that they seem to move as each scrolls up into the last one's place.
+pub data Slide { lines: List<Text>, hold: Duration }
+
+pub fn finale(film: Film, district: District) -> List<Slide> {
+  var slides: List<Slide> = [
+    Slide { lines: cards.card(["And now, once more,", "AT DOUBLE SPEED!"]), hold: 2s },
+    Slide { lines: on_film(film.streets, film.scene_after(0), "Move 0"), hold: 700ms },
+  ]
+
+  var moves = 0
+  for still in film.at_double_speed() {
+    moves += still.moves.size
+    words = new_words(still.moves)
+    keys = command.spell(still.moves.map(frame => frame.move))
+    caption = (["Move {moves}: {keys}"] + words).join("   ")
+    hold = if words.is_empty() { 130ms } else { 500ms }
+    slides.push(Slide { lines: on_film(film.streets, still.scene, caption), hold })
+  }
+
+  slides.push(Slide { lines: closing_titles(film, district), hold: 0s })
+  slides
+}
+
+fn new_words(frames: [Frame]) -> List<Text> {
+  frames.flat_map(frame => frame.events.filter_map(event => {
+    if event.is_accident() { "{event.after}!" } else { none }
+  }))
+}
+
+fn on_film(streets: Streets, scene: Scene, caption: Str) -> List<Text> {
+  var lines = List<Text>()
+  for y, row in picture.draw(streets, scene) {
+    sprocket = if y % 2 == 0 { "│o│" } else { "│ │" }
+    lines.push("{sprocket}{row}{sprocket}")
+  }
+
+  lines + ["│ │{" {caption}".pad_end(2 * streets.width)}│ │"]
+}
+
+fn closing_titles(film: Film, district: District) -> List<Text> {
+  accidents = new_words(film.frames).size.with_noun("accident", "accidents")
+  is_last = district.reel() == District.all.size
+  words = ["", if is_last { "T H E   E N D" } else { "END OF REEL {district.reel()}" }]
+  score = "~ {film.frames.size.with_noun("move", "moves")} and {accidents} ~"
+  onward = if is_last {
+    "Type town and a number for another town."
+  } else {
+    "Type next for the next reel."
+  }
+
+  cards.card(bandstand(Piece.all[..district.pieces], film.now.parade.word()) + words + [score])
+    + [onward]
+}
+
+// The later districts have grander bandstands, with more pieces.
+fn bandstand(pieces: [Piece], word: Str) -> List<Text> {
+  var lines = List<Text>()
+  if pieces.has(:weathercock) { lines.append([">>-+->", " |"]) }
+  lines.append(["_.-''''''''''-._", "_.-'                '-._", `/vvvvvvvvvvvvvvvvvvvvvvvv\`])
+  lines.push("|{cards.centered(cards.fitted(word), 20)}|")
+  lines.push(if pieces.has(:railing) { "|XXXXXXXXXXXXXXXXXXXX|" } else { "|                    |" })
+  lines + ["_[======================]_", "[==========================]"]
+}
