@@ -38,7 +38,7 @@ fn first_fair_town(seed: Int, district: District) -> Town? {
   var rng = random.stream(seed, Int(district))
   for _ in 0..rehearsals_per_seed {
     town = rehearse(edit rng, district) else continue
-    if town.is_fair(district.pieces) { return town }
+    if town.is_fair(district.pieces) and not town.is_a_walkover() { return town }
   }
 
   none
@@ -81,6 +81,8 @@ fn rehearse(edit rng: Rng, district: District) -> Town? {
   if not rehearsal.has_star_turn { return none }
   home = try way_to(edit rng, rehearsal.streets, rehearsal.now.parade, ring[0])
   rehearsal.route.append(marches(rehearsal.now.parade.front(), home))
+  rehearsal.trodden.extend(home)
+  rehearsal.add_decoys(edit rng)
   Town { streets: rehearsal.streets, opening: rehearsal.opening, solution: rehearsal.route }
 }
 
@@ -135,6 +137,23 @@ fn Rehearsal.stage_leg(edit self, edit rng: Rng, dead_end: Spot) -> Bool {
   @words.push(@now.parade.word())
   if best.incidents.has(@district.star_turn()) { @has_star_turn = true }
   true
+}
+
+// Without these, the props would mark out the solution.
+fn Rehearsal.add_decoys(edit self, edit rng: Rng) {
+  // The careless corner: an S, as near to the start as there's room for one.
+  start = @opening.parade.front()
+  distance =
+    @spare_spots().map(spot => (@streets.distance(start, spot) else panic("streets join up"), spot))
+  if distance.min_by(((steps, _)) => steps) is some((_, spot)) { @place(spot, :bystander('S')) }
+
+  for spot in rng.sample(@spare_spots(), 2 * @district.pieces - 1) {
+    @place(spot, @pick_prop(edit rng))
+  }
+}
+
+fn Rehearsal.spare_spots(self) -> List<Spot> {
+  @streets.open_spots().filter(spot => @has_room(spot))
 }
 
 // Letters that the parade already has are the likeliest to balance it.

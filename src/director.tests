@@ -9,3 +9,9 @@ test "a seed has a town of its own, the same each time" {
   expect town == make_town(seed, district)
   expect town != make_town(understudy_seed, district)
 }
+
+test "a town is a puzzle, with a careless corner" {
+  town = make_town(each(1..4), each(District.all))
+  expect not town.is_a_walkover()
+  expect town.opening.props.values().has(:bystander('S'))
+}

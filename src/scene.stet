@@ -33,6 +33,12 @@ pub fn Event.is_accident(self) -> Bool { @before != @after }
 
 pub fn Scene.pieces_left(self) -> Int { @props.count((_, prop) => prop is :piece(_)) }
 
+// Where the parade still has to go: the pieces, or the site once it has them all.
+pub fn Scene.goals(self, streets: Streets) -> List<Spot> {
+  pieces = @props.filter_map((spot, prop) => if prop is :piece(_) { spot } else { none })
+  if pieces.is_empty() { [streets.site] } else { pieces }
+}
+
 pub fn Scene.is_finished(self, streets: Streets) -> Bool {
   @parade.front() == streets.site and @pieces_left() == 0
 }

@@ -34,6 +34,8 @@ fn distances_from(start: Size, neighbors: [List<Size>]) -> List<Int?> {
 
 pub fn Streets.is_open(self, spot: Spot) -> Bool { @numbers.has(spot) }
 
+pub fn Streets.open_spots(self) -> List<Spot> { @numbers.keys() }
+
 pub fn Streets.exits(self, spot: Spot) -> List<Direction> {
   Direction.all.filter(direction => @is_open(spot.step(direction)))
 }
