@@ -37,6 +37,20 @@ const plank_captions: List<Text> = [
   "# had always felt safest in the middle.",
 ]
 
+const peel_captions: List<Text> = [
+  "Pride goeth before # does.",
+  "# reviews the whole parade, from below.",
+  "\"I meant to do that.\"",
+  "It is the oldest joke in pictures.|Nobody has told #.",
+]
+
+const pie_captions: List<Text> = [
+  "It was meant for the Mayor.",
+  "# is left with a blank, round expression.",
+  "\"Needs nutmeg.\"",
+  "Not even #'s dog will know #.",
+]
+
 const policeman_captions: List<Text> = [
   "\"Twenty years on the force,|and all I ever wanted was to MARCH.\"",
   "The Law catches up, and falls in step.",
@@ -118,6 +132,8 @@ fn gag_captions(gag: Gag) -> [Text] {
     :manhole => manhole_captions
     :door => door_captions
     :plank => plank_captions
+    :peel => peel_captions
+    :pie => pie_captions
   }
 }
 
@@ -126,6 +142,7 @@ fn victim(gag: Gag, word: Str) -> u8 {
     :manhole => word[word.size - 1]
     :door => word[1]
     :plank => word[word.size / 2]
+    :peel | :pie => word[0]
   }
 }
 
@@ -138,6 +155,8 @@ fn anticlimax(gag: Gag, word: Str) -> Str {
     :manhole => "The manhole goes hungry."
     :door => "The door swaps the first two. Their own mothers couldn't tell."
     :plank => "The plank swings through the gap. An even parade has no middle marcher."
+    :peel => "The leader slides to the back. With letters like these, who would know?"
+    :pie => "A pie hits the O. It's a waste of custard."
   }
 }
 

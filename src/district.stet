@@ -9,6 +9,8 @@ pub table District | title: Str           | columns: Corners | rows: Corners | p
   hotel_row        | "Hotel Row"          | 11               | 5             | 3            | 0
   wharf            | "Carpenters' Wharf"  | 12               | 6             | 3            | 0
   precinct         | "The Ninth Precinct" | 13               | 6             | 3            | 1
+  market           | "Banana Market"      | 14               | 6             | 4            | 0
+  bakery           | "Custard Heights"    | 16               | 6             | 4            | 1
 }
 
 pub type Reel = Int where 1 <= it <= District.all.size
@@ -19,6 +21,8 @@ pub fn District.gags(self) -> List<Gag> {
   match self {
     :mews | :hotel_row => [:manhole, :door]
     :wharf | :precinct => [:manhole, :door, :plank]
+    :market => [:manhole, :door, :plank, :peel]
+    :bakery => [:manhole, :door, :plank, :peel, :pie]
   }
 }
 
@@ -29,6 +33,8 @@ pub fn District.star_turn(self) -> Incident {
     :hotel_row => :struck(:door)
     :wharf => :struck(:plank)
     :precinct => :policeman_joined
+    :market => :struck(:peel)
+    :bakery => :struck(:pie)
   }
 }
 
@@ -38,5 +44,7 @@ pub fn District.motto(self) -> Str {
     :hotel_row => "Where one good turn undoes another."
     :wharf => "Where it pays to keep your head down."
     :precinct => "Where the Law is always right behind you."
+    :market => "Where the first shall be last."
+    :bakery => "Where everybody gets their just desserts."
   }
 }

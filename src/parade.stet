@@ -122,3 +122,20 @@ pub fn Parade.join_back(edit self, letter: Letter, at: Spot) {
   @letters.push(letter)
   @spots.push(at)
 }
+
+// A banana peel's work. The others step up, so the parade stands where it did.
+pub fn Parade.send_leader_to_back(edit self) {
+  claim @letters == (old @letters)[1..] + [(old @letters)[0]]
+  claim @spots == old @spots
+
+  leader = @letters.remove(0)
+  @letters.push(leader)
+}
+
+// A custard pie's work.
+pub fn Parade.relabel_leader(edit self, letter: Letter) {
+  claim @letters == [letter] + (old @letters)[1..]
+  claim @spots == old @spots
+
+  @letters[0] = letter
+}

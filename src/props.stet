@@ -8,6 +8,8 @@ pub table Gag | symbol: Str | lasts: Bool {
   manhole     | "()"        | false
   door        | "%%"        | true
   plank       | "=="        | true
+  peel        | "))"        | false
+  pie         | "@@"        | false
 }
 
 pub table Piece | title: Str {
@@ -22,5 +24,7 @@ pub fn Gag.description(self) -> Str {
     :manhole => "a manhole takes the last marcher, as they step on it, and is then full"
     :door => "a revolving door swaps the first two, each time your leader goes through"
     :plank => "a plank takes the middle marcher, as they pass it, if there is a middle"
+    :peel => "a banana peel sends your leader to the back, once"
+    :pie => "a custard pie turns your leader's letter into an O, once"
   }
 }

@@ -124,7 +124,12 @@ fn Scene.march(edit self, to: Spot, edit events: List<Event>) {
   // Each gag waits for its own marcher: the first, the middle one or the last.
   middle = @parade.spots[@parade.size() / 2]
   last = @parade.back()
-  @spring(:door, to, edit events)
+  for gag in [Gag.door, Gag.peel, Gag.pie] {
+    invariant @parade.front() == to
+
+    @spring(gag, to, edit events)
+  }
+
   @spring(:plank, middle, edit events)
   @spring(:manhole, last, edit events)
 
@@ -146,7 +151,7 @@ fn Scene.spring(edit self, gag: Gag, at: Spot, edit events: List<Event>) {
   }
 }
 
-// Returns false if the gag finds nobody to act on. None of them takes the only marcher.
+// Returns false if the gag finds nobody to act on. They all spare a lone marcher.
 fn strike(edit parade: Parade, gag: Gag) -> Bool {
   spec was = old parade.letters
   claim result == (was.size >= 2 and (gag is not :plank or was.size % 2 == 1))
@@ -157,6 +162,9 @@ fn strike(edit parade: Parade, gag: Gag) -> Bool {
     parade.letters == was[..was.size / 2] + was[was.size / 2 + 1..]
   }
 
+  claim if result and gag is :peel { parade.letters == was[1..] + [was[0]] }
+  claim if result and gag is :pie { parade.letters == ['O'] + was[1..] }
+
   claim parade.front() == (old parade).front()
 
   if parade.size() == 1 { return false }
@@ -165,6 +173,8 @@ fn strike(edit parade: Parade, gag: Gag) -> Bool {
     :door => parade.swap_first_two()
     :plank if parade.size() % 2 == 1 => parade.lose_middle()
     :plank => return false
+    :peel => parade.send_leader_to_back()
+    :pie => parade.relabel_leader('O')
   }
 
   true

@@ -108,3 +108,9 @@ test "a manhole is rid of the policeman for good" {
   var town = sketch("NOON", "#!4321_......#")
   expect words(play(edit town, "meeeeemmm")) == ["NOONP", "NOON"]
 }
+
+test "a banana peel sends the leader to the back, and a pie makes the leader an O" {
+  var town = sketch("SNOON", "#54321)@.#")
+  expect words(play(edit town, "eee")) == ["NOONS", "OOONS"]
+  expect town.scene.props.is_empty()
+}
