@@ -14,6 +14,7 @@ pub type Command =
   | orders(List<Order>)
   | look
   | help
+  | hint
   | restart
   | next
   | reel(Reel)
@@ -22,7 +23,9 @@ pub type Command =
 
 pub type Mistake = unknown_word | bad_count | bad_reel | bad_town
 
-type Count = Int where 1 <= it <= 99
+const max_count = 99
+
+type Count = Int where 1 <= it <= max_count
 
 // It fails with a Mistake.
 pub fn parse(line: Str) -> Command {
@@ -30,6 +33,7 @@ pub fn parse(line: Str) -> Command {
   match lowered.words().list() {
     [] | ["look"] | ["l"] => :look
     ["help"] | ["?"] => :help
+    ["hint"] | ["h"] => :hint
     ["restart"] => :restart
     ["next"] => :next
     ["quit"] | ["q"] | ["exit"] => :quit
@@ -98,12 +102,15 @@ fn key_for(move: Move) -> Str {
 
 // Writes moves as a player would type them, as in `3e n f`.
 pub fn spell(moves: [Move]) -> Text {
-  var words = List<Text>()
-  for alike in moves.chunks_by(move => move) {
-    for run in alike.chunks(99) {
-      words.push(if run.size == 1 { key_for(run[0]) } else { "{run.size}{key_for(run[0])}" })
-    }
-  }
+  moves.chunks_by(move => move).map(alike => repeated(key_for(alike[0]), alike.size)).join(" ")
+}
 
-  words.join(" ")
+// Writes one key with its count, in several words if a count can't go that high.
+pub fn repeated(key: Str, times: Size) -> Text {
+  List
+    .filled_by(times.ceil_div(max_count), i => {
+      count = min(times - i * max_count, max_count)
+      if count == 1 { "{key}" } else { "{count}{key}" }
+    })
+    .join(" ")
 }

@@ -6,17 +6,18 @@ import ./district { District }
 import ./film { Film }
 import ./finale { Slide, finale }
 import ./grid { Direction }
+import ./prompter { Prompter }
 import ./scene { Event, Move, Refusal }
 import ./screen
 
-pub type Game { seed: Int, district: District, film: Film }
+pub type Game { seed: Int, district: District, film: Film, prompter: Prompter }
 
 // The finale, if there is one, comes after the lines.
 pub data Reply { lines: List<Text>, finale: List<Slide> = [], is_over: Bool = false }
 
 pub fn Game.new(seed: Int, district: District) -> Game {
   town = director.make_town(seed, district)
-  Game { seed, district, film: Film(town.streets, town.opening) }
+  Game { seed, district, film: Film(town.streets, town.opening), prompter: Prompter(town.solution) }
 }
 
 pub fn Game.opening_titles(self) -> List<Text> {
@@ -33,6 +34,8 @@ fn Game.obey(edit self, typed: Command) -> Reply {
     :orders(orders) => return @carry_out(orders)
     :look => screen.legend(@district) + screen.view(@film)
     :help => screen.help()
+    :hint if @film.is_finished() => ["The prompter has gone home."]
+    :hint => [screen.whisper(@prompter.hint(@film))]
     :restart => {
       while @film.undo() is not none {}
       @opening_titles()

@@ -1,8 +1,9 @@
+import random
 import ./sketch { sketch }
 
 fn game_in(word: Str, drawing: Str) -> Game {
   town = sketch(word, drawing)
-  Game { seed: 0, district: :mews, film: Film(town.streets, town.scene) }
+  Game { seed: 0, district: :mews, film: Film(town.streets, town.scene), prompter: Prompter([]) }
 }
 
 fn crooked_town() -> Game {
@@ -90,4 +91,35 @@ test "the finale replays the route that stands, two moves to a picture" {
 
   // It plays when the parade arrives, and not for each later line.
   expect game.respond(each("w", "look", "u")).finale.is_empty()
+}
+
+// Types what the prompter says, which comes after his colon.
+fn take_hint(edit game: Game) {
+  before = copy game.film
+  hint = game.respond("hint").lines[0]
+  expect game.film == before
+  _ = game.respond(hint.cut(':').1 else panic("a hint ends with what to type"))
+}
+
+test "the prompter gets a stuck parade out, by undoing its accident" {
+  var game = crooked_town()
+  _ = game.respond("EE e m")
+  expect game.respond("hint").lines == ["The prompter can find no way out. Crank back with: 2u"]
+  take_hint(edit game)
+  expect game.respond("hint").lines == ["The prompter whispers: f"]
+}
+
+test "after any wandering, following the hints finishes the town" {
+  district = each(District.all)
+  var game = Game(3, district), rng = random.new(Int(district))
+  for _ in 0..30 {
+    _ = game.respond(["N", "E", "S", "W", "f", "m"][rng.below(6)])
+  }
+
+  for _ in 0..100 {
+    if game.film.is_finished() { break }
+    take_hint(edit game)
+  }
+
+  expect game.respond("hint").lines == ["The prompter has gone home."]
 }

@@ -4,6 +4,7 @@ import ./command { Mistake }
 import ./district { District }
 import ./film { Film }
 import ./picture
+import ./prompter { Hint }
 import ./scene { Refusal }
 
 pub fn title() -> List<Text> {
@@ -46,6 +47,7 @@ pub fn help() -> List<Text> {
     "  u U       undo one move, or back to just before the last accident",
     "Put as many on a line as you like, with counts up to 99, as in: 3e N f",
     "Bumping into a bystander, turning round and marking time all count as halts.",
+    "  hint      ask the prompter for the next few moves",
     "  look      show the map and its key",
     "  restart   crank this reel back to its start",
     "  next      go on to the next reel",
@@ -69,6 +71,14 @@ fn status(film: Film) -> Text {
   ways = film.now.ways_on(film.streets).map(way => command.spell([:march(way)]))
   onward = if ways.is_empty() { "No way on." } else { "Ways on: {ways.join(" ")}" }
   "Move {film.frames.size}. {word} {turning} about-face. {goal} {onward}"
+}
+
+pub fn whisper(hint: Hint) -> Text {
+  match hint {
+    :play(moves) => "The prompter whispers: {command.spell(moves)}"
+    :undo(moves) =>
+      "The prompter can find no way out. Crank back with: {command.repeated("u", moves)}"
+  }
 }
 
 pub fn objection(reason: Refusal, word: Str) -> Text {

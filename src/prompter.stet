@@ -1,0 +1,127 @@
+// Gives hints. The prompter always holds a script, which is a whole route that finishes the town,
+// and rewrites it when the player goes another way.
+import ./film { Film }
+import ./scene { Move, Scene }
+import ./streets { Streets }
+import ./town { finishes }
+
+// Each search gives up after this many scenes, which takes about half a second.
+const patience = 250_000
+const accidents_to_reconsider = 3
+
+// The search prefers a scene with one more piece, unless that took this many more moves.
+const piece_worth = 50
+
+pub type Hint = play(List<Move>) | undo(Size)
+
+pub type Prompter { script: List<Move> }
+
+pub fn Prompter.new(take solution: List<Move>) -> Prompter { Prompter { script: solution } }
+
+// The next few moves or, if he finds no way on, how many to undo to reach a scene that has one.
+pub fn Prompter.hint(edit self, film: Film) -> Hint {
+  route = film.route()
+  var agreed = 0
+  while agreed < route.size and @script.get(agreed) == route[agreed] { agreed += 1 }
+
+  // He tries the present, and then the moment before each of the latest accidents.
+  var moments: List<Size> = [route.size]
+  for i, frame in reverse film.frames {
+    if frame.events.any(event => event.is_accident()) { moments.push(i) }
+  }
+
+  for moment in moments.first_items(1 + accidents_to_reconsider) {
+    if moment <= agreed { break }
+    rest = find_route(film.streets, film.scene_after(moment)) else continue
+    @script = route[..moment] + rest
+    agreed = moment
+    break
+  }
+
+  if agreed < route.size { return :undo(route.size - agreed) }
+  :play(next_bit(film.streets, film.now, @script[agreed..]))
+}
+
+// The moves as far as the next accident or about-face, so as not to give everything away.
+fn next_bit(streets: Streets, from: Scene, route: [Move]) -> List<Move> {
+  var scene = copy from
+  for i, move in route {
+    events = scene.play(streets, move) catch _ { panic("the script is a legal route") }
+    if move is :about_face or events.any(event => event.is_accident()) { return copy route[..=i] }
+  }
+
+  copy route
+}
+
+// `step` is this scene's place in the search's trail.
+data Lead { scene: Scene, step: Size?, moves: Int, cost: Int }
+data Step { move: Move, previous: Size? }
+
+// A best-first search. It can miss a route, since it runs out of patience and treats some scenes as
+// alike, but one that it returns is real.
+fn find_route(streets: Streets, from: Scene) -> List<Move>? {
+  claim if result is some(route) { finishes(streets, from, route) }
+
+  var leads = Heap<Lead>(), trail = List<Step>(), seen = Set<u64>()
+  leads.push(Lead { scene: from, step: none, moves: 0, cost: 0 }, is_cheaper)
+  while trail.size < patience {
+    lead = try leads.pop(is_cheaper)
+    if lead.scene.is_finished(streets) {
+      route = retrace(trail, lead.step)
+      if not finishes(streets, from, route) { panic("the search only makes legal moves") }
+      return route
+    }
+
+    for move in lead.scene.ways_on(streets).map(way => Move.march(way))
+        + [:about_face, :mark_time] {
+      if lead.scene.refusal(streets, move) is not none { continue }
+      var scene = copy lead.scene
+      _ = scene.play(streets, move) catch _ { panic("the move wasn't refused") }
+      mark = fingerprint(streets, scene)
+      if seen.has(mark) { continue }
+      seen.add(mark)
+      trail.push(Step { move, previous: lead.step })
+      moves = lead.moves + 1
+      cost = moves + piece_worth * scene.pieces_left()
+      leads.push(Lead { scene, step: trail.size - 1, moves, cost }, is_cheaper)
+    }
+  }
+
+  none
+}
+
+fn is_cheaper(a: Lead, b: Lead) -> Bool { a.cost < b.cost }
+
+fn retrace(trail: [Step], last: Size?) -> List<Move> {
+  var route = List<Move>(), at = last
+  while at is some(step) {
+    route.push(trail[step].move)
+    at = trail[step].previous
+  }
+
+  route.reversed()
+}
+
+// A hash of a scene. It leaves out where the policeman is, unless he's close or a leading P could
+// use him, since he would otherwise multiply the scenes to search.
+fn fingerprint(streets: Streets, scene: Scene) -> u64 {
+  var numbers = scene.parade.letters.map(letter => Int(letter))
+  for spot in [scene.parade.front(), scene.parade.back()] + scene.props.keys() {
+    numbers.push(spot.y * streets.width + spot.x)
+  }
+
+  if scene.policeman is some(policeman) {
+    gap = streets.distance(policeman.at, scene.parade.back()) else panic("streets join up")
+    numbers.push(
+      if scene.parade.letters[0] == 'P' { gap + 1000 * policeman.dazed } else { min(gap, 3) }
+    )
+  }
+
+  var hash: u64 = 0
+  for number in numbers {
+    hash = (hash ^ u64.wrap(number)) *% 0x9e37_79b9_7f4a_7c15
+    hash ^= hash >> 29
+  }
+
+  hash
+}
