@@ -78,6 +78,8 @@ const stuck_captions: List<Text> = [
   "They play on, to the bricks.",
 ]
 
+const lone_marcher = "With no parade to admire, the lone marcher looks where they're going."
+
 const real_words: List<Text> = [
   "NOON", "NUN", "NAN", "POP", "PUP", "PEP", "PAP", "TOT", "TUT", "TAT", "MOM", "MUM", "DAD", "DUD",
   "DID", "WOW", "EWE", "SOS", "TOOT", "POOP", "PEEP", "DEED", "SEES", "OTTO", "ANNA", "TENET",
@@ -147,12 +149,9 @@ fn victim(gag: Gag, word: Str) -> u8 {
 }
 
 fn anticlimax(gag: Gag, word: Str) -> Str {
-  if word.size == 1 {
-    return "A marcher with no parade to look at looks where they're going."
-  }
-
+  if word.size == 1 { return lone_marcher }
   match gag {
-    :manhole => "The manhole goes hungry."
+    :manhole => lone_marcher  // It never spares anybody else.
     :door => "The door swaps the first two. Their own mothers couldn't tell."
     :plank => "The plank swings through the gap. An even parade has no middle marcher."
     :peel => "The leader slides to the back. With letters like these, who would know?"

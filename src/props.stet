@@ -8,7 +8,7 @@ pub table Gag | symbol: Str | lasts: Bool {
   manhole     | "()"        | false
   door        | "%%"        | true
   plank       | "=="        | true
-  peel        | "))"        | false
+  peel        | "~~"        | false
   pie         | "@@"        | false
 }
 

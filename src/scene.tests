@@ -110,7 +110,7 @@ test "a manhole is rid of the policeman for good" {
 }
 
 test "a banana peel sends the leader to the back, and a pie makes the leader an O" {
-  var town = sketch("SNOON", "#54321)@.#")
+  var town = sketch("SNOON", "#54321~@.#")
   expect words(play(edit town, "eee")) == ["NOONS", "OOONS"]
   expect town.scene.props.is_empty()
 }

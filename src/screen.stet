@@ -47,6 +47,7 @@ pub fn help() -> List<Text> {
     "  u U       undo one move, or back to just before the last accident",
     "Put as many on a line as you like, with counts up to 99, as in: 3e N f",
     "Bumping into a bystander, turning round and marking time all count as halts.",
+    "If the policeman is in your way, march over him. He's P* until he gets up.",
     "  hint      ask the prompter for the next few moves",
     "  look      show the map and its key",
     "  restart   crank this reel back to its start",

@@ -3,7 +3,7 @@
 //   #  wall     1 to 9  the marchers, from the leader     a to z  a bystander
 //   .  alley    &       the bandstand's site              $       a piece
 //   _  manhole  %       revolving door                    =       plank
-//   )  peel     @       pie                               !       the policeman
+//   ~  peel     @       pie                               !       the policeman
 import ./grid { Spot }
 import ./parade { Letter, Parade }
 import ./props { Prop }
@@ -29,7 +29,7 @@ pub fn sketch(word: Str, drawing: Str) -> Sketch {
         '_' => props[spot] = :gag(:manhole)
         '%' => props[spot] = :gag(:door)
         '=' => props[spot] = :gag(:plank)
-        ')' => props[spot] = :gag(:peel)
+        '~' => props[spot] = :gag(:peel)
         '@' => props[spot] = :gag(:pie)
         '!' => policeman = Policeman { at: spot }
         '&' => site = spot
