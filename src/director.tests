@@ -1,3 +1,5 @@
+import ./film { Film }
+
 test "the understudy's seed has a town in every district" {
   expect first_fair_town(understudy_seed, each(District.all)) is not none
 }
@@ -14,4 +16,51 @@ test "a town is a puzzle, with a careless corner" {
   town = make_town(each(1..4), each(District.all))
   expect not town.is_a_walkover()
   expect town.opening.props.values().has(:bystander('S'))
+}
+
+// These are the rules as a player sees them, with nothing borrowed from the code that plays a move.
+fn expect_a_sound_move(streets: Streets, before: Scene, after: Scene, events: [scene.Event]) {
+  var word = before.parade.word()
+  for event in events {
+    expect event.before == word
+    word = event.after
+  }
+
+  expect word == after.parade.word()  // No letter changes unannounced.
+  var occupied = copy after.parade.spots
+  if after.policeman is some(policeman) { occupied.push(policeman.at) }
+  for spot in occupied {
+    expect streets.is_open(spot) and after.props.get(spot) is not some(:bystander(_))
+  }
+
+  expect after.props.all((spot, prop) => before.props.get(spot) == prop)
+  found = events.count(event => event.incident is :found(_))
+  expect after.pieces_left() == before.pieces_left() - found
+}
+
+test "a long ramble through real towns never breaks a rule" {
+  set_time_limit(120s)
+  district = each(District.all)
+  town = make_town(each(5, 6), district)
+  var rng = random.new(Int(district)), film = Film(town.streets, town.opening)
+  moves = Direction.all.map(way => Move.march(way)) + [:about_face, :mark_time]
+  for _ in 0..10_000 {
+    before = copy film.now
+    if before.is_stuck(town.streets) or film.is_finished() {
+      for _ in 0..rng.between(1, 40) { _ = film.undo() }
+      continue
+    }
+
+    move = moves[rng.below(if rng.below(10) == 0 { 6 } else { 4 })]
+    is_palindrome = before.parade.letters == before.parade.letters.reversed()
+    events = film.play(move) catch _ {
+      expect film.now == before and not (move is :about_face and is_palindrome)
+      continue
+    }
+
+    expect move is not :about_face or is_palindrome
+    expect_a_sound_move(town.streets, before, film.now, events)
+  }
+
+  expect town.opening == film.scene_after(0)
 }

@@ -20,6 +20,7 @@ pub fn Film.route(self) -> List<Move> { @frames.map(frame => frame.move) }
 
 // Plays a move and films it. It fails with a Refusal, which isn't filmed.
 pub fn Film.play(edit self, move: Move) -> List<Event> {
+  claim succeeds == ((old @now).refusal(@streets, move) is none)
   claim if fails { identical(self, old self) }
   claim if succeeds {
     identical(@frames, old @frames + [Frame { before: old @now, move, events: result }])

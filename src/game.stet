@@ -30,6 +30,9 @@ pub fn Game.respond(edit self, line: Str) -> Reply {
 }
 
 fn Game.obey(edit self, typed: Command) -> Reply {
+  // Nothing moves unless the player moves it.
+  claim if typed is :look | :help | :hint | :quit { identical(@film, old @film) }
+
   lines = match typed {
     :orders(orders) => return @carry_out(orders)
     :look => screen.legend(@district) + screen.view(@film)

@@ -73,6 +73,7 @@ pub fn Scene.is_stuck(self, streets: Streets) -> Bool {
 
 // Plays one move, and returns what happened in order. It fails with a Refusal.
 pub fn Scene.play(edit self, streets: Streets, move: Move) -> List<Event> {
+  claim succeeds == ((old self).refusal(streets, move) is none)
   claim if fails { identical(self, old self) }
 
   // Until the town is finished, the letters alone decide whether the parade can about-face.
