@@ -20,3 +20,18 @@ SPEC.md leaves these open. Each has the answer that the game takes for now.
 4. Undo puts everything back exactly as it was.
 5. Each accident does just what it says to my letters, and the parade stays in one piece.
 6. The finale replays the route that I really took, all of it, two moves to a frame.
+
+## Other rules that a player would notice
+- A bystander takes the lead from where they stand, so nobody else moves on that step.
+- Gags go off only on a marching step, and all of them spare a lone marcher.
+- After a plank strikes, those behind close ranks. One who closes up onto a manhole falls in too.
+- The policeman starts three steps behind, and waits behind a bystander or a marcher. Once the
+  parade has marched over him and passed, he sits out three moves. If he joins and is then lost to
+  a gag, he doesn't come back.
+- A line with a typing mistake is refused whole. A refused move drops the rest of its line, and so
+  does finishing the town.
+- A stride stops at a junction or a dead end, before a bystander or a gag, and after an accident.
+- Each reel starts again as NOON. `next`, `reel` and `town` work at any time and discard the film,
+  and nothing is saved between sittings.
+- A town that can be finished just by making for the nearest piece each time is never dealt.
+- The finale leaves out moves that were undone. It pauses between pictures only on a terminal.
