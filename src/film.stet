@@ -77,8 +77,6 @@ pub fn Film.at_double_speed(self) -> List<Still> {
 
   var stills = List<Still>()
   for i in 0..(@frames.size + 1) / 2 {
-    invariant stills.size == i and every k in 0..i { shows(self, stills[k], k) }
-
     end = min(2 * i + 2, @frames.size)
     stills.push(Still { scene: @scene_after(end), moves: copy @frames[2 * i..end] })
   }

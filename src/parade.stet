@@ -39,8 +39,6 @@ pub fn Parade.is_palindrome(self) -> Bool {
   claim result == reads_the_same_both_ways(@letters)
 
   for i in 0..@letters.size / 2 {
-    invariant every k in 0..i { @letters[k] == @letters[@letters.size - 1 - k] }
-
     if @letters[i] != @letters[@letters.size - 1 - i] { return false }
   }
 

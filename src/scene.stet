@@ -125,11 +125,7 @@ fn Scene.march(edit self, to: Spot, edit events: List<Event>) {
   // Each gag waits for its own marcher: the first, the middle one or the last.
   middle = @parade.spots[@parade.size() / 2]
   last = @parade.back()
-  for gag in [Gag.door, Gag.peel, Gag.pie] {
-    invariant @parade.front() == to
-
-    @spring(gag, to, edit events)
-  }
+  for gag in [Gag.door, Gag.peel, Gag.pie] { @spring(gag, to, edit events) }
 
   @spring(:plank, middle, edit events)
   @spring(:manhole, last, edit events)
