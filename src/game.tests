@@ -123,3 +123,10 @@ test "after any wandering, following the hints finishes the town" {
 
   expect game.respond("hint").lines == ["The prompter has gone home."]
 }
+
+test "the README's example" {
+  var game = Game(1927, :mews)
+  lines = game.respond("4e 4n 12w 2s 2e f").lines
+  expect lines.any(line => line.contains("~ found: the roof ~"))
+  expect lines.last() == "Move 25. NON can about-face. 1 piece to find. Ways on: n"
+}
