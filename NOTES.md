@@ -3,6 +3,10 @@
 ## Open questions
 SPEC.md leaves these open. Each has the answer that the game takes for now.
 
+- **What does a row of manholes do?** Two side by side take two marchers on one step. A row of three
+  also takes two: the marcher who is then last stands on the third, which stays open, and marches off
+  unharmed. One to a step, or all three, would be tidier, but towns are rehearsed under these rules.
+  Those would change 425 and 72 of the 600 towns of seeds 0 to 99, none of which has a row of three.
 - **When is a town finished?** When the leader is back on the bandstand's site with every piece, so
   that the last dead end has to be backed out of too.
 - **Which marcher sets off a gag?** The one that it acts on: the first at a door, the middle one at
@@ -24,7 +28,10 @@ SPEC.md leaves these open. Each has the answer that the game takes for now.
 ## Other rules that a player would notice
 - A bystander takes the lead from where they stand, so nobody else moves on that step.
 - Gags go off only on a marching step, and all of them spare a lone marcher.
-- After a plank strikes, those behind close ranks. One who closes up onto a manhole falls in too.
+- A step sets off the leader's gag first, then the plank, and then the manhole.
+- After a plank strikes, those behind close ranks. If a plank or a manhole has shortened the parade,
+  and whoever is now last is on a manhole, they fall in too. That happens once in a step, after both
+  have struck.
 - The policeman starts three steps behind, and waits behind a bystander or a marcher. Once the
   parade has marched over him and passed, he sits out three moves. If he joins and is then lost to
   a gag, he doesn't come back.

@@ -1,5 +1,7 @@
 // Lines the word up from west to east, with its leader at x = 0.
 fn line_up(word: Str) -> Parade {
+  require not word.is_empty()
+
   letters = word.bytes.map(byte => Letter.of(byte) else panic("a word is in capitals"))
   Parade { letters, spots: List.filled_by(letters.size, x => Spot { x, y: 0 }) }
 }

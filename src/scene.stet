@@ -130,7 +130,7 @@ fn Scene.march(edit self, to: Spot, edit events: List<Event>) {
   @spring(:plank, middle, edit events)
   @spring(:manhole, last, edit events)
 
-  // Closing ranks may have brought a new last marcher onto a manhole.
+  // After a plank or a manhole, the new last marcher may be on a manhole too. It's tried just once.
   if @parade.back() != last { @spring(:manhole, @parade.back(), edit events) }
 }
 

@@ -41,6 +41,32 @@ test "a manhole waits for the last marcher, and holds only one" {
   expect play(edit town, "ee").is_empty()
 }
 
+test "two manholes side by side take two marchers on one step" {
+  var town = sketch("ABCD", "#4321__.....#")
+  expect play(edit town, "eee").is_empty()
+  expect words(play(edit town, "e")) == ["ABC", "AB"]
+  expect town.scene.props.is_empty()
+}
+
+test "a step loses at most two to manholes, so the third in a row stays open" {
+  var town = sketch("ABCDE", "#54321___.......#")
+  expect play(edit town, "eeee").is_empty()
+  expect words(play(edit town, "e")) == ["ABCD", "ABC"]
+
+  // C is left standing on it, and marches off unharmed.
+  third = Spot { x: 8, y: 0 }
+  expect town.scene.parade.back() == third
+  expect play(edit town, "meee").is_empty()
+  expect town.scene.props.keys() == [third]
+}
+
+test "the second of two manholes spares the only marcher left, and stays open" {
+  var town = sketch("AB", "#21__..#")
+  expect play(edit town, "eeee").map(event => event.incident)
+    == [:struck(:manhole), :missed(:manhole)]
+  expect town.scene.parade.word() == "A" and town.scene.props.keys() == [Spot { x: 4, y: 0 }]
+}
+
 test "a revolving door swaps the first two, each time that the leader goes through" {
   var town = sketch("NOON", "#4321o%......#")
   expect words(play(edit town, "ee")) == ["ONOON", "NOOON"]
@@ -52,6 +78,17 @@ test "a plank takes the middle marcher, and the rest close ranks" {
   expect play(edit town, "ee").is_empty()
   expect words(play(edit town, "e")) == ["NOON"]
   expect town.scene.parade.spots.map(spot => spot.x) == [8, 7, 6, 5]
+}
+
+test "a plank is still there after it has struck, and strikes again" {
+  var town = sketch("ABCBA", "#.54321=....#")
+  expect words(play(edit town, "eee")) == ["ABBA"]
+  expect town.scene.props.values() == [:gag(:plank)]
+
+  // It misses an even parade, so the way back needs one more marcher.
+  town.scene.props[Spot { x: 6, y: 0 }] = :bystander('S')
+  expect words(play(edit town, "eefwww")) == ["ABBA", "SABBA", "SABA"]
+  expect town.scene.props.values() == [:gag(:plank)]
 }
 
 test "a plank swings through the gap in an even parade" {
@@ -70,10 +107,25 @@ test "closing ranks onto a manhole is no escape" {
   expect words(play(edit town, "eeee")) == ["ABDE", "ABD"]
 }
 
+test "when a plank and a manhole strike together, a manhole just ahead of that one stays open" {
+  var town = sketch("ABCDE", "#54321__=....#")
+  expect words(play(edit town, "eeeee")) == ["ABDE", "ABD"]
+  expect town.scene.props.keys() == [Spot { x: 7, y: 0 }, Spot { x: 8, y: 0 }]
+}
+
 test "no gag harms a lone marcher" {
-  var town = sketch("N", "#1_%=.#")
-  expect words(play(edit town, "eeee")) == ["N", "N", "N"]
-  expect town.scene.props.size == 3
+  var town = sketch("N", "#1_%=~@.#")
+  expect words(play(edit town, "eeeeee")) == ["N", "N", "N", "N", "N"]
+  expect town.scene.props.size == 5
+}
+
+test "no gag goes off under a parade that halts" {
+  halt = each("m", "f", "e")
+  gag = each(Gag.all)
+  var town = sketch("ABCBA", "#54321s#")
+  for x in 1..=5 { town.scene.props[Spot { x, y: 0 }] = :gag(gag) }
+  _ = play(edit town, halt)
+  expect town.scene.parade.word() == if halt == "e" { "SABCBA" } else { "ABCBA" }
 }
 
 test "the policeman never catches a parade that keeps marching" {
