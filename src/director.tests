@@ -1,4 +1,6 @@
+import ./command
 import ./film { Film }
+import ./picture
 
 test "the understudy's seed has a town in every district" {
   expect first_fair_town(understudy_seed, each(District.all)) is not none
@@ -10,6 +12,20 @@ test "a seed has a town of its own, the same each time" {
   town = first_fair_town(seed, district) else panic("this seed needed the understudy")
   expect town == make_town(seed, district)
   expect town != make_town(understudy_seed, district)
+}
+
+fn checksum(town: Town) -> u32 {
+  lines = picture.draw(town.streets, town.opening) + [command.spell(town.solution)]
+  var sum: u32 = 0
+  for byte in lines.join("\n").bytes { sum = sum *% 31 +% u32(byte) }
+  sum
+}
+
+// Players pass town numbers on. Towns are rehearsed under the real rules, so a change to a rule can
+// change them, as well as a change to the director.
+test "a seed gives the town that it always has" {
+  expect District.all.map(district => checksum(make_town(1927, district)))
+    == [3188965968, 3758046480, 2393110647, 1608131793, 2245679535, 3548037218]
 }
 
 test "a town is a puzzle, with a careless corner" {
