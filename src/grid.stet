@@ -10,9 +10,18 @@ pub table Direction | dx: Int | dy: Int {
 }
 
 pub fn Spot.step(self, direction: Direction) -> Spot {
-  claim touches(self, result)
+  claim touches(self, result) and is_one_step(self, direction, result)
 
   Spot { x: @x + direction.dx, y: @y + direction.dy }
+}
+
+pub spec fn is_one_step(from: Spot, direction: Direction, to: Spot) -> Bool {
+  match direction {
+    :north => to.x == from.x and to.y == from.y - 1
+    :east => to.x == from.x + 1 and to.y == from.y
+    :south => to.x == from.x and to.y == from.y + 1
+    :west => to.x == from.x - 1 and to.y == from.y
+  }
 }
 
 // Two spots touch if they share a side.

@@ -2,6 +2,7 @@
 import ./grid { Direction, Spot }
 import ./parade { Letter, Parade, reads_the_same_both_ways }
 import ./props { Gag, Piece, Prop }
+import ./rulebook { after_gag, after_march, after_move, finds_a_victim, is_at }
 import ./streets { Streets }
 
 // The policeman is none once he has joined, since he's then a marcher like any other.
@@ -40,11 +41,24 @@ pub fn Scene.goals(self, streets: Streets) -> List<Spot> {
 }
 
 pub fn Scene.is_finished(self, streets: Streets) -> Bool {
+  claim result
+    == (@parade.spots[0] == streets.site and every _, prop in @props { prop is not :piece(_) })
+
   @parade.front() == streets.site and @pieces_left() == 0
 }
 
 // Says why the move isn't allowed, or returns none if it is.
 pub fn Scene.refusal(self, streets: Streets, move: Move) -> Refusal? {
+  claim (result is none)
+    == (not @is_finished(streets) and match move {
+      :march(direction) => {
+        to = @parade.front().step(direction)
+        streets.is_open(to) and not @parade.spots.has(to)
+      }
+      :about_face => reads_the_same_both_ways(@parade.letters)
+      :mark_time => true
+    })
+
   if @is_finished(streets) { return :finished }
   match move {
     :march(direction) => {
@@ -89,6 +103,29 @@ pub fn Scene.play(edit self, streets: Streets, move: Move) -> List<Event> {
     streets.is_open(@parade.front()) and not (old @parade.spots).has(@parade.front())
   }
 
+  claim if move is :march(direction) and succeeds {
+    grid.is_one_step((old @parade).front(), direction, @parade.front())
+  }
+
+  // The parade is just what the rulebook makes of it, and then the policeman may have joined.
+  claim if succeeds {
+    due = after_move(old self, move, @parade.front())
+    if old @policeman is some(policeman) and @policeman is none {
+      @parade.letters == due.letters + ['P'] and @parade.spots == due.spots + [policeman.at]
+    } else {
+      @parade.letters == due.letters and @parade.spots == due.spots
+    }
+  }
+
+  // Whatever the rulebook says, nobody is lost or relabeled without a cause.
+  spec was = old @parade.letters
+  claim if move is not :march(_) { @parade.letters == was or @parade.letters == was + ['P'] }
+  claim if (old @props).get(@parade.front()) is none | some(:piece(_))
+      and (every spot in old @parade.spots { (old @props).get(spot) is not some(:gag(_)) })
+      and (@policeman is none) == (old @policeman is none) {
+    @parade.letters == was
+  }
+
   if @refusal(streets, move) is some(reason) { fail reason }
   var events = List<Event>()
   match move {
@@ -107,6 +144,9 @@ pub fn Scene.play(edit self, streets: Streets, move: Move) -> List<Event> {
 fn Scene.march(edit self, to: Spot, edit events: List<Event>) {
   proved require grid.touches(@parade.front(), to) and not @parade.spots.has(to)
   claim @parade.front() == to
+  claim @parade.letters == after_march(old self, to).letters
+  claim @parade.spots == after_march(old self, to).spots
+  claim @policeman == old @policeman
 
   if @props.get(to) is some(:bystander(letter)) {
     before = @parade.word()
@@ -125,8 +165,9 @@ fn Scene.march(edit self, to: Spot, edit events: List<Event>) {
   // Each gag waits for its own marcher: the first, the middle one or the last.
   middle = @parade.spots[@parade.size() / 2]
   last = @parade.back()
-  for gag in [Gag.door, Gag.peel, Gag.pie] { @spring(gag, to, edit events) }
-
+  @spring(:door, to, edit events)
+  @spring(:peel, to, edit events)
+  @spring(:pie, to, edit events)
   @spring(:plank, middle, edit events)
   @spring(:manhole, last, edit events)
 
@@ -136,7 +177,17 @@ fn Scene.march(edit self, to: Spot, edit events: List<Event>) {
 
 // Sets the gag off, if it's at that spot.
 fn Scene.spring(edit self, gag: Gag, at: Spot, edit events: List<Event>) {
+  spec was = old @parade.letters
+  spec is_there = is_at(old self, gag, at)
   claim @parade.front() == (old @parade).front()
+  claim @parade.letters == if is_there { after_gag(gag, was) } else { was }
+  claim @parade.spots == (old @parade.spots)[..@parade.size()]
+  claim @policeman == old @policeman
+
+  spec is_spent = is_there and finds_a_victim(gag, was.size) and gag is not :door | :plank
+  claim every spot: Spot {
+    @props.get(spot) == if is_spent and spot == at { none } else { (old @props).get(spot) }
+  }
 
   if @props.get(at) != Prop.gag(gag) { return }
   before = @parade.word()
@@ -163,6 +214,7 @@ fn strike(edit parade: Parade, gag: Gag) -> Bool {
   claim if result and gag is :pie { parade.letters == ['O'] + was[1..] }
 
   claim parade.front() == (old parade).front()
+  claim parade.spots == (old parade.spots)[..parade.size()]
 
   if parade.size() == 1 { return false }
   match gag {
@@ -181,8 +233,9 @@ fn strike(edit parade: Parade, gag: Gag) -> Bool {
 fn Scene.move_policeman(edit self, streets: Streets, edit events: List<Event>) {
   // All that he can do to the parade is to join its back, once.
   claim @parade.front() == (old @parade).front()
-  claim if old @policeman is not none and @policeman is none {
+  claim if old @policeman is some(policeman) and @policeman is none {
     @parade.letters == old @parade.letters + ['P']
+      and @parade.spots == old @parade.spots + [policeman.at]
   } else {
     @parade == old @parade
   }
@@ -215,7 +268,13 @@ fn Scene.step_toward_back(self, streets: Streets, from: Spot) -> Spot {
 }
 
 // This keeps the other props in order, so that scenes with the same props list them alike.
-fn Scene.clear(edit self, spot: Spot) { @props.retain((at, _) => at != spot) }
+fn Scene.clear(edit self, spot: Spot) {
+  claim every at: Spot {
+    @props.get(at) == if at == spot { none } else { (old @props).get(at) }
+  }
+
+  @props.retain((at, _) => at != spot)
+}
 
 fn Scene.report(self, incident: Incident, take before: Text, edit events: List<Event>) {
   events.push(Event { incident, before, after: @parade.word() })
