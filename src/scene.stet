@@ -2,7 +2,9 @@
 import ./grid { Direction, Spot }
 import ./parade { Letter, Parade, reads_the_same_both_ways }
 import ./props { Gag, Piece, Prop }
-import ./rulebook { after_gag, after_march, after_move, finds_a_victim, is_at }
+import ./rulebook {
+  after_gag, after_march, after_move, catches_up, finds_a_victim, has_props_left, is_at,
+}
 import ./streets { Streets }
 
 // The policeman is none once he has joined, since he's then a marcher like any other.
@@ -110,11 +112,19 @@ pub fn Scene.play(edit self, streets: Streets, move: Move) -> List<Event> {
   // The parade is just what the rulebook makes of it, and then the policeman may have joined.
   claim if succeeds {
     due = after_move(old self, move, @parade.front())
-    if old @policeman is some(policeman) and @policeman is none {
-      @parade.letters == due.letters + ['P'] and @parade.spots == due.spots + [policeman.at]
+    if old @policeman is some(policeman) and catches_up(policeman, due.spots) {
+      @parade.letters == due.letters + ['P']
+        and @parade.spots == due.spots + [policeman.at]
+        and @policeman is none
     } else {
-      @parade.letters == due.letters and @parade.spots == due.spots
+      @parade.letters == due.letters
+        and @parade.spots == due.spots
+        and (@policeman is none) == (old @policeman is none)
     }
+  }
+
+  claim if succeeds {
+    has_props_left(old self, after_move(old self, move, @parade.front()).emptied, self)
   }
 
   // Whatever the rulebook says, nobody is lost or relabeled without a cause.
@@ -124,6 +134,13 @@ pub fn Scene.play(edit self, streets: Streets, move: Move) -> List<Event> {
       and (every spot in old @parade.spots { (old @props).get(spot) is not some(:gag(_)) })
       and (@policeman is none) == (old @policeman is none) {
     @parade.letters == was
+  }
+
+  // Nor does a door or a plank ever go, or a piece unless the leader has come to fetch it.
+  claim every spot, prop in old @props {
+    if prop is :gag(:door | :plank) or (prop is :piece(_) and spot != @parade.front()) {
+      @props.get(spot) == prop
+    }
   }
 
   if @refusal(streets, move) is some(reason) { fail reason }
@@ -144,8 +161,9 @@ pub fn Scene.play(edit self, streets: Streets, move: Move) -> List<Event> {
 fn Scene.march(edit self, to: Spot, edit events: List<Event>) {
   proved require grid.touches(@parade.front(), to) and not @parade.spots.has(to)
   claim @parade.front() == to
-  claim @parade.letters == after_march(old self, to).letters
-  claim @parade.spots == after_march(old self, to).spots
+  spec due = after_march(old self, to)
+  claim @parade.letters == due.letters and @parade.spots == due.spots
+  claim has_props_left(old self, due.emptied, self)
   claim @policeman == old @policeman
 
   if @props.get(to) is some(:bystander(letter)) {
@@ -233,12 +251,15 @@ fn strike(edit parade: Parade, gag: Gag) -> Bool {
 fn Scene.move_policeman(edit self, streets: Streets, edit events: List<Event>) {
   // All that he can do to the parade is to join its back, once.
   claim @parade.front() == (old @parade).front()
-  claim if old @policeman is some(policeman) and @policeman is none {
+  claim if old @policeman is some(policeman) and catches_up(policeman, old @parade.spots) {
     @parade.letters == old @parade.letters + ['P']
       and @parade.spots == old @parade.spots + [policeman.at]
+      and @policeman is none
   } else {
-    @parade == old @parade
+    @parade == old @parade and (@policeman is none) == (old @policeman is none)
   }
+
+  claim identical(@props, old @props)
 
   Policeman { at, dazed } = @policeman else return
   if @parade.spots.has(at) {
