@@ -30,6 +30,8 @@ pub fn Parade.front(self) -> Spot { @spots[0] }
 pub fn Parade.back(self) -> Spot { @spots[@spots.size - 1] }
 
 pub fn Parade.word(self) -> Text {
+  claim result.bytes == @letters
+
   var word = ""
   for letter in @letters { word.push(letter) }
   word

@@ -3,7 +3,7 @@
 import ./grid { Spot, touches }
 import ./parade { Letter }
 import ./props { Gag }
-import ./scene { Move, Policeman, Scene }
+import ./scene { Event, Move, Policeman, Scene }
 
 // Every gag spares a lone marcher, and a plank needs a middle one.
 pub spec fn finds_a_victim(gag: Gag, size: Int) -> Bool {
@@ -86,4 +86,15 @@ pub spec fn catches_up(policeman: Policeman, spots: [Spot]) -> Bool {
     and not spots.has(policeman.at)
     and spots.last() is some(last)
     and touches(policeman.at, last)
+}
+
+// Each event starts from the word that the one before it left, and the last leaves these letters.
+pub spec fn lead_up_to(events: [Event], letters: [u8]) -> Bool {
+  (every i in 1..events.size { events[i].before == events[i - 1].after })
+    and (events.is_empty() or events[events.size - 1].after.bytes == letters)
+}
+
+// What the parade spelled before those events.
+pub spec fn first_word(events: [Event], letters: [u8]) -> [u8] {
+  if events.is_empty() { letters } else { events[0].before.bytes }
 }

@@ -3,7 +3,8 @@ import ./grid { Direction, Spot }
 import ./parade { Letter, Parade, reads_the_same_both_ways }
 import ./props { Gag, Piece, Prop }
 import ./rulebook {
-  after_gag, after_march, after_move, catches_up, finds_a_victim, has_props_left, is_at,
+  after_gag, after_march, after_move, catches_up, finds_a_victim, first_word, has_props_left, is_at,
+  lead_up_to,
 }
 import ./streets { Streets }
 
@@ -143,6 +144,13 @@ pub fn Scene.play(edit self, streets: Streets, move: Move) -> List<Event> {
     }
   }
 
+  // No letter changes unannounced.
+  claim if succeeds {
+    first_word(result, @parade.letters) == was and lead_up_to(result, @parade.letters)
+  }
+
+  claim if succeeds and @parade.letters != was { result.any(event => event.is_accident()) }
+
   if @refusal(streets, move) is some(reason) { fail reason }
   var events = List<Event>()
   match move {
@@ -165,6 +173,7 @@ fn Scene.march(edit self, to: Spot, edit events: List<Event>) {
   claim @parade.letters == due.letters and @parade.spots == due.spots
   claim has_props_left(old self, due.emptied, self)
   claim @policeman == old @policeman
+  claim keeps_up(old events, old @parade.letters, events, @parade.letters)
 
   if @props.get(to) is some(:bystander(letter)) {
     before = @parade.word()
@@ -201,6 +210,7 @@ fn Scene.spring(edit self, gag: Gag, at: Spot, edit events: List<Event>) {
   claim @parade.letters == if is_there { after_gag(gag, was) } else { was }
   claim @parade.spots == (old @parade.spots)[..@parade.size()]
   claim @policeman == old @policeman
+  claim keeps_up(old events, old @parade.letters, events, @parade.letters)
 
   spec is_spent = is_there and finds_a_victim(gag, was.size) and gag is not :door | :plank
   claim every spot: Spot {
@@ -260,6 +270,7 @@ fn Scene.move_policeman(edit self, streets: Streets, edit events: List<Event>) {
   }
 
   claim identical(@props, old @props)
+  claim keeps_up(old events, old @parade.letters, events, @parade.letters)
 
   Policeman { at, dazed } = @policeman else return
   if @parade.spots.has(at) {
@@ -299,4 +310,10 @@ fn Scene.clear(edit self, spot: Spot) {
 
 fn Scene.report(self, incident: Incident, take before: Text, edit events: List<Event>) {
   events.push(Event { incident, before, after: @parade.word() })
+}
+
+// The events that a part of a move has added take the story on from `was` to `letters`.
+spec fn keeps_up(earlier: [Event], was: [u8], events: [Event], letters: [u8]) -> Bool {
+  not lead_up_to(earlier, was)
+    or (lead_up_to(events, letters) and first_word(events, letters) == first_word(earlier, was))
 }
