@@ -10,8 +10,36 @@ pub type Film {
   pub readonly frames: List<Frame>,
   pub readonly now: Scene,
 }
+  // The film has no cuts: each move leads, under the rules, to the next frame or to the present.
+  claim every i in 1..@frames.size { leads_to(@streets, @frames[i - 1], @frames[i].before) }
+  claim if @frames.last() is some(frame) { leads_to(@streets, frame, @now) }
+  // Nothing changes where it began.
+  claim every method { identical(@opening(), (old self).opening()) }
+
+// The rules allow the frame's move, and give just its events and this scene.
+pub spec fn leads_to(streets: Streets, frame: Frame, after: Scene) -> Bool {
+  played(streets, frame.before, frame.move) is some((scene, events))
+    and identical(scene, after)
+    and events == frame.events
+}
+
+// Scene.play in a form that a claim can call. Returns none if the move is refused.
+pub fn played(streets: Streets, before: Scene, move: Move) -> (Scene, List<Event>)? {
+  var scene = copy before
+  events = scene.play(streets, move) catch _ { return none }
+  (scene, events)
+}
+
+// The scene that the film starts with.
+pub spec fn Film.opening(self) -> Scene {
+  if @frames.is_empty() { @now } else { @frames[0].before }
+}
 
 pub fn Film.new(take streets: Streets, take opening: Scene) -> Film {
+  claim result.frames.is_empty()
+    and identical(result.now, opening)
+    and identical(result.streets, streets)
+
   Film { streets, frames: [], now: opening }
 }
 
@@ -66,6 +94,8 @@ pub data Still { scene: Scene, moves: List<Frame> }
 // The town as it was after that many moves.
 pub fn Film.scene_after(self, moves: Size) -> Scene {
   require moves <= @frames.size
+  claim if moves == 0 { identical(result, @opening()) }
+  claim if moves > 0 { leads_to(@streets, @frames[moves - 1], result) }
 
   if moves < @frames.size { @frames[moves].before } else { @now }
 }
