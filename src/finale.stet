@@ -13,13 +13,32 @@ import ./streets { Streets }
 pub data Slide { lines: List<Text>, hold: Duration }
 
 pub fn finale(film: Film, district: District) -> List<Slide> {
+  // Between two cards come the opening, and the town after every second move and after the last.
+  spec pictures = (film.frames.size + 1) / 2 + 1
+  claim result.size == pictures + 2
+  claim every i in 0..pictures {
+    is_framed(
+      picture.draw(film.streets, film.scene_after(min(2 * i, film.frames.size))),
+      result[i + 1].lines,
+    )
+  }
+
   var slides: List<Slide> = [
     Slide { lines: cards.card(["And now, once more,", "AT DOUBLE SPEED!"]), hold: 2s },
     Slide { lines: on_film(film.streets, film.scene_after(0), "Move 0"), hold: 700ms },
   ]
 
   var moves = 0
-  for still in film.at_double_speed() {
+  for done, still in film.at_double_speed() {
+    invariant slides.size == done + 2
+    invariant every i in 0..=done {
+      is_framed(
+        picture.draw(film.streets, film.scene_after(min(2 * i, film.frames.size))),
+        slides[i + 1].lines,
+      )
+    }
+
+    prove identical(still.scene, film.scene_after(min(2 * (done + 1), film.frames.size)))
     moves += still.moves.size
     words = new_words(still.moves)
     keys = command.spell(still.moves.map(frame => frame.move))
@@ -32,6 +51,14 @@ pub fn finale(film: Film, district: District) -> List<Slide> {
   slides
 }
 
+// The lines are the picture's rows, each between two sprockets, and then a caption.
+pub spec fn is_framed(rows: [Text], lines: [Text]) -> Bool {
+  opaque
+  lines.size == rows.size + 1 and every y in 0..rows.size {
+    lines[y] == "│o│{rows[y]}│o│" or lines[y] == "│ │{rows[y]}│ │"
+  }
+}
+
 fn new_words(frames: [Frame]) -> List<Text> {
   frames.flat_map(frame => frame.events.filter_map(event => {
     if event.is_accident() { "{event.after}!" } else { none }
@@ -39,6 +66,8 @@ fn new_words(frames: [Frame]) -> List<Text> {
 }
 
 fn on_film(streets: Streets, scene: Scene, caption: Str) -> List<Text> {
+  claim is_framed(picture.draw(streets, scene), result)
+
   var lines = List<Text>()
   for y, row in picture.draw(streets, scene) {
     sprocket = if y % 2 == 0 { "│o│" } else { "│ │" }
