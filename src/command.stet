@@ -29,6 +29,10 @@ type Count = Int where 1 <= it <= max_count
 
 // It fails with a Mistake.
 pub fn parse(line: Str) -> Command {
+  claim if line == "u" { succeeds and result == :orders([:undo]) }
+  claim if line == "U" { succeeds and result == :orders([:undo_accident]) }
+  claim if line == "restart" { succeeds and result == :restart }
+
   lowered = line.lower_ascii()
   match lowered.words().list() {
     [] | ["look"] | ["l"] => :look

@@ -1,9 +1,10 @@
 // A sitting at the pictures: it takes a typed line, and returns the lines to print.
 import ./cards
 import ./command { Command, Mistake, Order }
+import ./cutting { cut_of, has_obeyed, is_same_town }
 import ./director
 import ./district { District }
-import ./film { Film }
+import ./film { Film, Frame }
 import ./finale { Slide, finale }
 import ./grid { Direction }
 import ./prompter { Prompter }
@@ -16,8 +17,18 @@ pub type Game { seed: Int, district: District, film: Film, prompter: Prompter }
 pub data Reply { lines: List<Text>, finale: List<Slide> = [], is_over: Bool = false }
 
 pub fn Game.new(seed: Int, district: District) -> Game {
+  claim result.seed == seed and result.district == district and result.is_fresh()
+
   town = director.make_town(seed, district)
   Game { seed, district, film: Film(town.streets, town.opening), prompter: Prompter(town.solution) }
+}
+
+// No move has been made in the town that the seed gives.
+pub spec fn Game.is_fresh(self) -> Bool {
+  town = director.make_town(@seed, @district)
+  @film.frames.is_empty()
+    and identical(@film.now, town.opening)
+    and identical(@film.streets, town.streets)
 }
 
 pub fn Game.opening_titles(self) -> List<Text> {
@@ -25,6 +36,24 @@ pub fn Game.opening_titles(self) -> List<Text> {
 }
 
 pub fn Game.respond(edit self, line: Str) -> Reply {
+  spec was = cut_of(old @film)
+  claim if command.parse(line) fails _ { identical(self, old self) }
+  claim if command.parse(line) returns typed { has_obeyed(old @film, typed, @film) }
+  claim if line == "u" { identical(cut_of(@film), was.before_last_move()) }
+  claim if line == "U" { identical(cut_of(@film), was.before_last_accident()) }
+  claim if line == "restart" { identical(cut_of(@film), was.back_to(0)) }
+
+  // The finale is of this film, and comes when the parade gets home.
+  claim if not result.finale.is_empty() {
+    @film.is_finished() and result.finale == finale(@film, @district)
+  }
+
+  claim if command.parse(line) returns :orders(_)
+      and @film.is_finished()
+      and not (old @film).is_finished() {
+    not result.finale.is_empty()
+  }
+
   typed = command.parse(line) catch mistake { return Reply { lines: [screen.correction(mistake)] } }
   @obey(typed)
 }
@@ -32,6 +61,16 @@ pub fn Game.respond(edit self, line: Str) -> Reply {
 fn Game.obey(edit self, typed: Command) -> Reply {
   // Nothing moves unless the player moves it.
   claim if typed is :look | :help | :hint | :quit { identical(@film, old @film) }
+  claim has_obeyed(old @film, typed, @film)
+
+  spec reel = (old @district).reel()
+  claim match typed {
+    :next if reel == District.all.size => identical(self, old self)
+    :next => @seed == old @seed and @district.reel() == reel + 1 and @is_fresh()
+    :reel(number) => @seed == old @seed and @district.reel() == number and @is_fresh()
+    :town(seed) => @seed == seed and @district == old @district and @is_fresh()
+    else => @seed == old @seed and @district == old @district
+  }
 
   lines = match typed {
     :orders(orders) => return @carry_out(orders)
@@ -67,14 +106,19 @@ fn Game.go_to(edit self, seed: Int, district: District) -> List<Text> {
 // The orders after a refused one are dropped, since they were meant for a parade that had obeyed
 // it.
 fn Game.carry_out(edit self, orders: [Order]) -> Reply {
+  spec due = cut_of(old @film).after_orders(old @film.streets, orders)
+  spec has_no_stride = orders.all(order => order is not :stride(_))
+  claim if has_no_stride { identical(cut_of(@film), due) }
+  claim is_same_town(@film, old @film)
+
   var lines = List<Text>()
-  for order in orders {
-    match order {
-      :move(move) => _ = @play(move, edit lines)
-      :stride(direction) => @stride(direction, edit lines)
-      :undo => @rewind(_ => true, edit lines)
-      :undo_accident => @rewind(events => events.any(event => event.is_accident()), edit lines)
-    } catch reason {
+  for done, order in orders {
+    invariant is_same_town(@film, old @film)
+    invariant if has_no_stride {
+      identical(cut_of(@film).after_orders(@film.streets, orders[done..]), due)
+    }
+
+    @follow(order, edit lines) catch reason {
       lines.push(screen.objection(reason, @film.now.parade.word()))
       break
     }
@@ -87,7 +131,34 @@ fn Game.carry_out(edit self, orders: [Order]) -> Reply {
   Reply { lines: lines + screen.view(@film) }
 }
 
+// It fails with a Refusal.
+fn Game.follow(edit self, order: Order, edit lines: List<Text>) {
+  spec due = cut_of(old @film).after_order(old @film.streets, order)
+  claim if order is not :stride(_) { succeeds == (due is not none) }
+  claim if due is some(cut) { identical(cut_of(@film), cut) }
+  claim if fails { identical(@film, old @film) }
+  claim is_same_town(@film, old @film)
+
+  match order {
+    :move(move) => _ = @play(move, edit lines)
+    :stride(direction) => @stride(direction, edit lines)
+    :undo => @rewind(_ => true, edit lines)
+    :undo_accident => @rewind(events => events.any(event => event.is_accident()), edit lines)
+  }
+}
+
 fn Game.play(edit self, move: Move, edit lines: List<Text>) -> List<Event> {
+  claim succeeds == ((old @film.now).refusal(old @film.streets, move) is none)
+  claim if fails { identical(@film, old @film) }
+  claim if succeeds {
+    identical(
+      @film.frames,
+      old @film.frames + [Frame { before: old @film.now, move, events: result }],
+    )
+  }
+
+  claim is_same_town(@film, old @film)
+
   cue = @seed % 1000 + @film.frames.size
   events = @film.play(move)
   for i, event in events { lines.append(cards.announce(event, cue + i)) }
@@ -101,8 +172,32 @@ fn Game.play(edit self, move: Move, edit lines: List<Text>) -> List<Event> {
 // Follows the alley round its bends. It stops at a junction, before a bystander or a gag, and after
 // an accident.
 fn Game.stride(edit self, first: Direction, edit lines: List<Text>) {
+  // It's refused only at its first step, and all that it does is march.
+  spec start = old @film.frames.size
+  claim succeeds == ((old @film.now).refusal(old @film.streets, :march(first)) is none)
+  claim if fails { identical(@film, old @film) }
+  claim if succeeds {
+    @film.frames.size > start
+      and identical(@film.frames[..start], old @film.frames)
+      and @film.frames[start].move == :march(first)
+  }
+
+  claim every i in start..@film.frames.size { @film.frames[i].move is :march(_) }
+  claim is_same_town(@film, old @film)
+
   var direction = first
   loop {
+    invariant is_same_town(@film, old @film)
+    invariant @film.frames.size >= start and identical(@film.frames[..start], old @film.frames)
+    invariant every i in start..@film.frames.size { @film.frames[i].move is :march(_) }
+    invariant if @film.frames.size == start {
+      identical(@film, old @film) and direction == first
+    } else {
+      @film.frames[start].move == :march(first)
+        and @film.now.refusal(@film.streets, :march(direction)) is none
+        and (old @film.now).refusal(old @film.streets, :march(first)) is none
+    }
+
     from = @film.now.parade.front()
     events = @play(:march(direction), edit lines)
     if events.any(event => event.is_accident()) or @film.is_finished() { return }
@@ -117,7 +212,19 @@ fn Game.stride(edit self, first: Direction, edit lines: List<Text>) {
 
 // Undoes moves, up to and including the first whose events are far enough back.
 fn Game.rewind(edit self, is_enough: fn([Event]) -> Bool, edit lines: List<Text>) {
+  spec was = cut_of(old @film)
+  claim identical(
+    cut_of(@film),
+    was.back_to(was.frames.find_last_where(frame => is_enough(frame.events)) else 0),
+  )
+  claim is_same_town(@film, old @film)
+
   while @film.undo() is some(frame) {
+    invariant is_same_town(@film, old @film)
+    invariant @film.frames.size <= was.frames.size
+      and identical(cut_of(@film), was.back_to(@film.frames.size))
+    invariant every i in @film.frames.size..was.frames.size { not is_enough(was.frames[i].events) }
+
     for _, event in reverse frame.events {
       if event.is_accident() {
         lines.push("Cranking back: {event.after} is {event.before} again.")

@@ -48,6 +48,26 @@ test "U cranks back to just before the last accident, or else to the start" {
   expect game == crooked_town()
 }
 
+test "each U cranks back one accident, and a count repeats an undo" {
+  var game = game_in("NOON", "#4321.a..b..#")
+  _ = game.respond("7e")
+  expect game.respond("U").lines[0] == "Cranking back: BANOON is ANOON again."
+  expect route(game) == "4e"
+  _ = game.respond("3e 2U")
+  expect route(game) == "e"
+  _ = game.respond("6e 3u undo")
+  expect route(game) == "3e"
+}
+
+test "finishing drops the rest of the line, and can then be undone" {
+  var game = game_in("NOON", "#&4321$#")
+  _ = game.respond("e f 2w u")
+  expect game.film.is_finished()
+  _ = game.respond("u")
+  expect route(game) == "e f w"
+  expect not game.respond("w").finale.is_empty()
+}
+
 test "a move that's undone and played again shows the same cards" {
   var game = crooked_town()
   _ = game.respond("EE")
@@ -69,6 +89,19 @@ test "restart cranks the whole reel back" {
   _ = game.respond("EE e")
   _ = game.respond("restart")
   expect game == crooked_town()
+}
+
+test "next, reel and town each start afresh, but there's nothing after the last reel" {
+  var game = Game(7, :mews)
+  _ = game.respond("m")
+  _ = game.respond("town 8")
+  expect game == Game(8, :mews)
+  _ = game.respond("next")
+  expect game == Game(8, :hotel_row)
+  _ = game.respond("reel 6")
+  _ = game.respond("m")
+  expect game.respond("next").lines[0].starts_with("That was the last reel.")
+  expect game.district == :bakery and route(game) == "m"
 }
 
 test "any line at all gets an answer" (lines: List<Text>) {
