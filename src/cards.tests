@@ -7,6 +7,18 @@ test "a card names the victim and the new word" {
   ]
 }
 
+test "each gag's card names its own marcher" {
+  (gag, cue, caption) = each(
+    (Gag.manhole, 0, "E turns to wave"),
+    (Gag.door, 1, "B goes in second"),
+    (Gag.peel, 0, "before A does"),
+    (Gag.pie, 1, "A is left with"),
+  )
+
+  lines = announce(Event { incident: :struck(gag), before: "ABCDE", after: "ABCD" }, cue)
+  expect lines[1].contains(caption)
+}
+
 test "every disaster has a card, and every caption fits on it" {
   word = each("NO", "NO".repeat(40))
   for cue in -1..12 {

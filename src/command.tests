@@ -18,3 +18,43 @@ test "spelled moves read back the same" (moves: List<Move>, first: Move, repeats
   route = List.filled(Int(repeats) + 1, first) + moves
   expect parse(spell(route)) == :orders(route.map(move => Order.move(move)))
 }
+
+// The keys that `help` and the README promise.
+const spellings: List<(Text, Order)> = [
+  ("n", :move(:march(:north))),
+  ("e", east),
+  ("s", :move(:march(:south))),
+  ("w", :move(:march(:west))),
+  ("N", :stride(:north)),
+  ("E", :stride(:east)),
+  ("S", :stride(:south)),
+  ("W", :stride(:west)),
+  ("f", :move(:about_face)),
+  ("m", :move(:mark_time)),
+  ("u", :undo),
+  ("U", :undo_accident),
+]
+
+type Spelling = Int where 0 <= it < spellings.size
+data Typed { spelling: Spelling, count: Count?, has_space: Bool }
+
+test "keys are read in order, and one stray key anywhere refuses them all" (
+  first: Typed,
+  others: List<Typed>,
+) {
+  var pieces = List<Text>(), orders = List<Order>()
+  for Typed { spelling, count, has_space } in [first] + others {
+    (key, order) = spellings[spelling]
+    pieces.push("{count.map(n => "{n}") else ""}{key}{if has_space { " " } else { "" }}")
+    orders.grow_by(count else 1, order)
+  }
+
+  expect parse(pieces.join("")) == :orders(orders)
+  for at in 0..=pieces.size {
+    expect parse((pieces[..at] + ["x"] + pieces[at..]).join("")) fails :unknown_word
+  }
+}
+
+expect parse("99u") == :orders(List.filled(99, Order.undo))
+expect parse("about-face reverse") == :orders([:move(:about_face), :move(:about_face)])
+expect ["l", "?", "h", "q", "exit"].map(line => parse(line)) == [:look, :help, :hint, :quit, :quit]

@@ -30,6 +30,26 @@ test "a stride follows bends, and stops at a junction and before a bystander" {
   expect route(game) == "e s 3e n e" and game.film.now.parade.word() == "NOON"
 }
 
+test "a stride stops before a gag, after an accident, at a dead end and at the finish" {
+  (drawing, steps) = each(
+    ("#4321..%....#", "2e"),
+    ("#4321..=....#", "2e"),
+    ("#4321_......#", "4e"),  // The last marcher falls on the fourth step.
+    ("#4321=..$...#", "7e"),  // Neither a miss nor a piece is an accident.
+    ("#4321..&....#", "3e"),
+  )
+
+  var game = game_in("NOON", drawing)
+  expect not game.respond("E").lines.any(line => line.contains("wall") or line.contains("won't"))
+  expect route(game) == steps
+}
+
+test "strides share a line with moves and undos" {
+  var game = crooked_town()
+  _ = game.respond("E 2u e E E e U u N e")  // N meets a wall, so the last e is dropped.
+  expect route(game) == "e s 3e n"
+}
+
 test "a disaster gets its cards, and the orders after a refusal are dropped" {
   var game = crooked_town()
   lines = game.respond("EE e f u").lines
