@@ -28,6 +28,24 @@ test "a seed gives the town that it always has" {
     == [3188965968, 3758046480, 2393110647, 1608131793, 2245679535, 3548037218]
 }
 
+test "a town opens with the policeman three steps behind, and all of its district's pieces" {
+  district = each(District.all)
+  Town { streets, opening, .. } = make_town(1, district)
+  policeman = opening.policeman else panic("there's no policeman")
+  expect streets.distance(policeman.at, opening.parade.back()) == 3
+
+  pieces = opening.props.filter_map((spot, prop) => if prop is :piece(piece) {
+    (piece, spot)
+  } else {
+    none
+  })
+
+  expect Set.of(pieces.map(((piece, _)) => piece)) == Set.of(Piece.all[..district.pieces])
+  for (_, spot) in pieces {
+    expect Direction.all.count(way => streets.is_open(spot.step(way))) == 1
+  }
+}
+
 test "a town is a puzzle, with a careless corner" {
   town = make_town(each(1..4), each(District.all))
   expect not town.is_a_walkover()
@@ -54,6 +72,26 @@ fn expect_a_sound_move(streets: Streets, before: Scene, after: Scene, events: [s
   expect after.pieces_left() == before.pieces_left() - found
 }
 
+// How the policeman walks, from NOTES.md. When he joins is proved.
+fn expect_a_sound_pursuit(streets: Streets, before: Scene, after: Scene) {
+  was = before.policeman else return
+  now = after.policeman else return
+  if after.parade.spots.has(was.at) {
+    expect now == Policeman { at: was.at, dazed: 3 }
+  } else if was.dazed > 0 {
+    expect now == Policeman { at: was.at, dazed: was.dazed - 1 }
+  } else {
+    gap = streets.distance(was.at, after.parade.back()) else panic("streets join up")
+    ways = Direction.all.map(way => was.at.step(way)).filter(next => {
+      streets.distance(next, after.parade.back()) == gap - 1
+        and not after.parade.spots.has(next)
+        and after.props.get(next) is not some(:bystander(_))
+    })
+
+    expect now.dazed == 0 and if ways.is_empty() { now.at == was.at } else { ways.has(now.at) }
+  }
+}
+
 test "a long ramble through real towns never breaks a rule" {
   set_time_limit(120s)
   district = each(District.all)
@@ -76,6 +114,7 @@ test "a long ramble through real towns never breaks a rule" {
 
     expect move is not :about_face or is_palindrome
     expect_a_sound_move(town.streets, before, film.now, events)
+    expect_a_sound_pursuit(town.streets, before, film.now)
   }
 
   expect town.opening == film.scene_after(0)

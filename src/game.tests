@@ -183,3 +183,27 @@ test "the README's example" {
   expect lines.any(line => line.contains("~ found: the roof ~"))
   expect lines.last() == "Move 25. NON can about-face. 1 piece to find. Ways on: n"
 }
+
+test "in a real town, the cards tell of every accident and the finale of every move" {
+  district = each(District.all)
+  solution = director.make_town(2, district).solution
+  var game = Game(2, district), reply = Reply { lines: [] }, captions: List<Text> = ["Move 0"]
+  for i, move in solution {
+    was = game.film.now.parade.word()
+    reply = game.respond(command.spell([move]))
+    word = game.film.now.parade.word()
+    if word != was {
+      expect reply.lines.any(line => line.contains("~ {was} becomes "))
+      expect reply.lines.any(line => line.contains(" becomes {word} ~"))
+    }
+
+    if i % 2 == 1 or i == solution.size - 1 {
+      captions.push("Move {i + 1}: {command.spell(solution[i - i % 2..=i])}")
+    }
+  }
+
+  expect reply.finale.size == captions.size + 2
+  for i, caption in captions {
+    expect reply.finale[i + 1].lines.last() is some(line) and line.starts_with("│ │ {caption} ")
+  }
+}

@@ -16,6 +16,16 @@ test "a town is played to its end by typing, and next goes on to the next reel" 
   })
 }
 
+test "a pipe gets every line of the finale, in order" with scenarios {
+  typed = command.spell(director.make_town(7, :mews).solution)
+  var game = Game(7, :mews)
+  reply = game.respond(typed)
+  lines = reply.lines + reply.finale.flat_map(slide => slide.lines)
+  with_game(() => {
+    expect run_command("--town 7", input: "{typed}\n").stdout.ends_with("{lines.join("\n")}\n")
+  })
+}
+
 test "nothing moves while the player thinks" with scenarios {
   with_game(() => {
     process = start_command("--town 7", has_terminal: true)
