@@ -50,6 +50,11 @@ pub spec fn Cut.after_orders(self, streets: Streets, orders: [Order]) -> Cut {
   if next.now.is_finished(streets) { next } else { next.after_orders(streets, orders[1..]) }
 }
 
+pub proof fn one_undo(cut: Cut, streets: Streets, order: Order) {
+  require order is :undo | :undo_accident
+  claim identical(cut.after_orders(streets, [order]), cut.after_order(streets, order) else cut)
+}
+
 pub spec fn is_same_town(a: Film, b: Film) -> Bool {
   identical(a.streets, b.streets) and identical(a.opening(), b.opening())
 }

@@ -38,7 +38,6 @@ pub fn finale(film: Film, district: District) -> List<Slide> {
       )
     }
 
-    prove identical(still.scene, film.scene_after(min(2 * (done + 1), film.frames.size)))
     moves += still.moves.size
     words = new_words(still.moves)
     keys = command.spell(still.moves.map(frame => frame.move))

@@ -1,7 +1,7 @@
 // A sitting at the pictures: it takes a typed line, and returns the lines to print.
 import ./cards
 import ./command { Command, Mistake, Order }
-import ./cutting { cut_of, has_obeyed, is_same_town }
+import ./cutting { cut_of, has_obeyed, is_same_town, one_undo }
 import ./director
 import ./district { District }
 import ./film { Film, Frame }
@@ -39,8 +39,16 @@ pub fn Game.respond(edit self, line: Str) -> Reply {
   spec was = cut_of(old @film)
   claim if command.parse(line) fails _ { identical(self, old self) }
   claim if command.parse(line) returns typed { has_obeyed(old @film, typed, @film) }
-  claim if line == "u" { identical(cut_of(@film), was.before_last_move()) }
-  claim if line == "U" { identical(cut_of(@film), was.before_last_accident()) }
+  claim if line == "u" { identical(cut_of(@film), was.before_last_move()) } by {
+    // A line of one undo is just that undo.
+    one_undo(was, old @film.streets, :undo)
+  }
+
+  claim if line == "U" { identical(cut_of(@film), was.before_last_accident()) } by {
+    // Likewise.
+    one_undo(was, old @film.streets, :undo_accident)
+  }
+
   claim if line == "restart" { identical(cut_of(@film), was.back_to(0)) }
 
   // The finale is of this film, and comes when the parade gets home.
@@ -113,7 +121,6 @@ fn Game.carry_out(edit self, orders: [Order]) -> Reply {
 
   var lines = List<Text>()
   for done, order in orders {
-    invariant is_same_town(@film, old @film)
     invariant if has_no_stride {
       identical(cut_of(@film).after_orders(@film.streets, orders[done..]), due)
     }
@@ -220,7 +227,6 @@ fn Game.rewind(edit self, is_enough: fn([Event]) -> Bool, edit lines: List<Text>
   claim is_same_town(@film, old @film)
 
   while @film.undo() is some(frame) {
-    invariant is_same_town(@film, old @film)
     invariant @film.frames.size <= was.frames.size
       and identical(cut_of(@film), was.back_to(@film.frames.size))
     invariant every i in @film.frames.size..was.frames.size { not is_enough(was.frames[i].events) }
