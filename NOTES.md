@@ -39,6 +39,6 @@ SPEC.md leaves these open. Each has the answer that the game takes for now.
   does finishing the town.
 - A stride stops at a junction or a dead end, before a bystander or a gag, and after an accident.
 - Each reel starts again as NOON. `next`, `reel` and `town` work at any time and discard the film,
-  and nothing is saved between sittings.
+  except for `next` in the last reel. Nothing is saved between sittings.
 - A town that can be finished just by making for the nearest piece each time is never dealt.
 - The finale leaves out moves that were undone. It pauses between pictures only on a terminal.
