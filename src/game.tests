@@ -162,6 +162,15 @@ test "the prompter gets a stuck parade out, by undoing its accident" {
   expect game.respond("hint").lines == ["The prompter whispers: f"]
 }
 
+test "the prompter doesn't whisper back a detour that the player has taken back" {
+  var game = Game(1927, :mews)
+  first = game.respond("hint")
+  _ = game.respond("m")
+  _ = game.respond("hint")
+  _ = game.respond(each("restart", "u"))
+  expect game.respond("hint") == first
+}
+
 test "after any wandering, following the hints finishes the town" {
   district = each(District.all)
   var game = Game(3, district), rng = random.new(Int(district))
