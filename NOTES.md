@@ -41,4 +41,5 @@ SPEC.md leaves these open. Each has the answer that the game takes for now.
 - Each reel starts again as NOON. `next`, `reel` and `town` work at any time and discard the film,
   except for `next` in the last reel. Nothing is saved between sittings.
 - A town that can be finished just by making for the nearest piece each time is never dealt.
+- Once a detour is undone, the prompter forgets the route that he worked out for it.
 - The finale leaves out moves that were undone. It pauses between pictures only on a terminal.

@@ -1,5 +1,6 @@
 // Gives hints. The prompter always holds a script, which is a whole route that finishes the town,
-// and rewrites it when the player goes another way.
+// and rewrites it when the player goes another way. If they undo the moves that a rewrite was made
+// for, he goes back to the town's own solution.
 import ./film { Film }
 import ./scene { Move, Scene }
 import ./streets { Streets }
@@ -14,13 +15,18 @@ const piece_worth = 50
 
 pub type Hint = play(List<Move>) | undo(Size)
 
-pub type Prompter { script: List<Move> }
+// The script's first `borrowed` moves are the player's own, which he doesn't recommend.
+pub type Prompter { solution: List<Move>, script: List<Move>, borrowed: Size = 0 }
 
-pub fn Prompter.new(take solution: List<Move>) -> Prompter { Prompter { script: solution } }
+pub fn Prompter.new(take solution: List<Move>) -> Prompter {
+  Prompter { solution, script: solution }
+}
 
 // The next few moves or, if he finds no way on, how many to undo to reach a scene that has one.
 pub fn Prompter.hint(edit self, film: Film) -> Hint {
   route = film.route()
+  if not route.starts_with(@script[..@borrowed]) { self = Prompter(@solution) }
+
   var agreed = 0
   while agreed < route.size and @script.get(agreed) == route[agreed] { agreed += 1 }
 
@@ -34,6 +40,7 @@ pub fn Prompter.hint(edit self, film: Film) -> Hint {
     if moment <= agreed { break }
     rest = find_route(film.streets, film.scene_after(moment)) else continue
     @script = route[..moment] + rest
+    @borrowed = moment
     agreed = moment
     break
   }
