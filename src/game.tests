@@ -162,6 +162,16 @@ test "the prompter gets a stuck parade out, by undoing its accident" {
   expect game.respond("hint").lines == ["The prompter whispers: f"]
 }
 
+test "the prompter finds a way out that depends on just where the policeman is" {
+  var game = Game(111, :mews)
+  _ = game.respond("5e 4n 8w 4s 4w 2n 2e f 2s 6e m e")
+
+  var winner = copy game
+  _ = winner.respond("5e 4n 8w 4s 4w 2n 2e f 2s 12e 2n 2e 2n 2e 4s 2w f 2n 2w 2s 2w 2s 8w n")
+  expect winner.film.is_finished()
+  expect game.respond("hint").lines[0].starts_with("The prompter whispers: ")
+}
+
 test "the prompter doesn't whisper back a detour that the player has taken back" {
   var game = Game(1927, :mews)
   first = game.respond("hint")
