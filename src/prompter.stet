@@ -2,7 +2,8 @@
 // and rewrites it when the player goes another way. If they undo the moves that a rewrite was made
 // for, he goes back to the town's own solution.
 import ./film { Film }
-import ./scene { Move, Scene }
+import ./grid { Spot }
+import ./scene { Move, Policeman, Scene }
 import ./streets { Streets }
 import ./town { finishes }
 
@@ -64,9 +65,19 @@ fn next_bit(streets: Streets, from: Scene, route: [Move]) -> List<Move> {
 data Lead { scene: Scene, step: Size?, moves: Int, cost: Int }
 data Step { move: Move, previous: Size? }
 
-// A best-first search. It can miss a route, since it runs out of patience and treats some scenes as
-// alike, but one that it returns is real.
+// How a search tells scenes apart. A rough one goes further before its patience runs out, but can
+// pass over the only scene that leads home.
+type Detail = rough | exact
+
+// It only misses a route by running out of patience, and one that it returns is real.
 fn find_route(streets: Streets, from: Scene) -> List<Move>? {
+  claim if result is some(route) { finishes(streets, from, route) }
+
+  search(streets, from, :rough) else search(streets, from, :exact)
+}
+
+// A best-first search.
+fn search(streets: Streets, from: Scene, detail: Detail) -> List<Move>? {
   claim if result is some(route) { finishes(streets, from, route) }
 
   var leads = Heap<Lead>(), trail = List<Step>(), seen = Set<u64>()
@@ -84,7 +95,7 @@ fn find_route(streets: Streets, from: Scene) -> List<Move>? {
       if lead.scene.refusal(streets, move) is not none { continue }
       var scene = copy lead.scene
       _ = scene.play(streets, move) catch _ { panic("the move wasn't refused") }
-      mark = fingerprint(streets, scene)
+      mark = fingerprint(streets, scene, detail)
       if seen.has(mark) { continue }
       seen.add(mark)
       trail.push(Step { move, previous: lead.step })
@@ -109,19 +120,22 @@ fn retrace(trail: [Step], last: Size?) -> List<Move> {
   route.reversed()
 }
 
-// A hash of a scene. It leaves out where the policeman is, unless he's close or a leading P could
-// use him, since he would otherwise multiply the scenes to search.
-fn fingerprint(streets: Streets, scene: Scene) -> u64 {
-  var numbers = scene.parade.letters.map(letter => Int(letter))
-  for spot in [scene.parade.front(), scene.parade.back()] + scene.props.keys() {
-    numbers.push(spot.y * streets.width + spot.x)
-  }
+// A hash of a scene. A rough one leaves out which way the parade winds between its ends. It also
+// leaves out where the policeman is, unless he's close or a leading P could use him, since he would
+// otherwise multiply the scenes to search.
+fn fingerprint(streets: Streets, scene: Scene, detail: Detail) -> u64 {
+  parade = scene.parade
+  places: List<Spot> = if detail is :exact { parade.spots } else { [parade.front(), parade.back()] }
+  var numbers = parade.letters.map(letter => Int(letter))
+  for spot in places + scene.props.keys() { numbers.push(spot.y * streets.width + spot.x) }
 
-  if scene.policeman is some(policeman) {
-    gap = streets.distance(policeman.at, scene.parade.back()) else panic("streets join up")
-    numbers.push(
-      if scene.parade.letters[0] == 'P' { gap + 1000 * policeman.dazed } else { min(gap, 3) }
-    )
+  if scene.policeman is some(Policeman { at, dazed }) {
+    gap = streets.distance(at, parade.back()) else panic("streets join up")
+    match detail {
+      :exact => numbers.append([at.x, at.y, dazed])
+      :rough if parade.letters[0] == 'P' => numbers.push(gap + 1000 * dazed)
+      :rough => numbers.push(min(gap, 3))
+    }
   }
 
   var hash: u64 = 0

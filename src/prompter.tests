@@ -1,5 +1,3 @@
-import ./grid { Spot }
-import ./scene { Policeman }
 import ./sketch { moves_of, sketch }
 
 fn play_those_allowed(edit film: Film, moves: [Move]) {
