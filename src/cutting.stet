@@ -59,7 +59,7 @@ pub spec fn is_same_town(a: Film, b: Film) -> Bool {
   identical(a.streets, b.streets) and identical(a.opening(), b.opening())
 }
 
-// Game.obey has a claim of its own for going to another reel or town.
+// Game.is_where_asked covers going to another reel or town.
 pub spec fn has_obeyed(before: Film, typed: Command, after: Film) -> Bool {
   match typed {
     :look | :help | :hint | :quit => identical(after, before)

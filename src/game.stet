@@ -31,6 +31,18 @@ pub spec fn Game.is_fresh(self) -> Bool {
     and identical(@film.streets, town.streets)
 }
 
+// Only `next`, `reel` and `town` lead to another town, and they start it afresh.
+pub spec fn Game.is_where_asked(self, before: Game, typed: Command) -> Bool {
+  reel = before.district.reel()
+  match typed {
+    :next if reel == District.all.size => identical(self, before)
+    :next => @seed == before.seed and @district.reel() == reel + 1 and @is_fresh()
+    :reel(number) => @seed == before.seed and @district.reel() == number and @is_fresh()
+    :town(seed) => @seed == seed and @district == before.district and @is_fresh()
+    else => @seed == before.seed and @district == before.district
+  }
+}
+
 pub fn Game.opening_titles(self) -> List<Text> {
   screen.reel_card(@seed, @district) + screen.legend(@district) + screen.view(@film)
 }
@@ -39,6 +51,7 @@ pub fn Game.respond(edit self, line: Str) -> Reply {
   spec was = cut_of(old @film)
   claim if command.parse(line) fails _ { identical(self, old self) }
   claim if command.parse(line) returns typed { has_obeyed(old @film, typed, @film) }
+  claim if command.parse(line) returns typed { @is_where_asked(old self, typed) }
   claim if line == "u" { identical(cut_of(@film), was.before_last_move()) } by {
     // A line of one undo is just that undo.
     one_undo(was, old @film.streets, :undo)
@@ -70,15 +83,7 @@ fn Game.obey(edit self, typed: Command) -> Reply {
   // Nothing moves unless the player moves it.
   claim if typed is :look | :help | :hint | :quit { identical(@film, old @film) }
   claim has_obeyed(old @film, typed, @film)
-
-  spec reel = (old @district).reel()
-  claim match typed {
-    :next if reel == District.all.size => identical(self, old self)
-    :next => @seed == old @seed and @district.reel() == reel + 1 and @is_fresh()
-    :reel(number) => @seed == old @seed and @district.reel() == number and @is_fresh()
-    :town(seed) => @seed == seed and @district == old @district and @is_fresh()
-    else => @seed == old @seed and @district == old @district
-  }
+  claim @is_where_asked(old self, typed)
 
   lines = match typed {
     :orders(orders) => return @carry_out(orders)
