@@ -69,9 +69,10 @@ pub fn Game.respond(edit self, line: Str) -> Reply {
     @film.is_finished() and result.finale == finale(@film, @district)
   }
 
-  claim if command.parse(line) returns :orders(_)
+  // A parade that's already home can get there again on a line that starts by undoing.
+  claim if command.parse(line) returns :orders(orders)
       and @film.is_finished()
-      and not (old @film).is_finished() {
+      and (not (old @film).is_finished() or orders.first() is some(:undo | :undo_accident)) {
     not result.finale.is_empty()
   }
 

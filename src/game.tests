@@ -86,6 +86,7 @@ test "finishing drops the rest of the line, and can then be undone" {
   _ = game.respond("u")
   expect route(game) == "e f w"
   expect not game.respond("w").finale.is_empty()
+  expect not game.respond("u w").finale.is_empty()
 }
 
 test "a move that's undone and played again shows the same cards" {
