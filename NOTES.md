@@ -6,7 +6,17 @@ SPEC.md leaves these open. Each has the answer that the game takes for now.
 - **What does a row of manholes do?** Two side by side take two marchers on one step. A row of three
   also takes two: the marcher who is then last stands on the third, which stays open, and marches off
   unharmed. One to a step, or all three, would be tidier, but towns are rehearsed under these rules.
-  Those would change 425 and 72 of the 600 towns of seeds 0 to 99, none of which has a row of three.
+  Those would change 425 and 72 of the 600 towns of seeds 0 to 99. None of the 6,000 towns of seeds
+  0 to 999 has a row of three.
+- **Is a town too easy if making for the nearest piece can finish it?** The director tries that once,
+  and deals another town if it works. But where two pieces or two ways are equally near, he tries
+  only one. So 55 of those 6,000 towns can be finished by choosing the other, such as reel 1 of town
+  142. Refusing them would change what those seeds give.
+- **Does a gag take somebody who is already standing on it?** Not if they come to be the middle or
+  the last marcher because of an about-face or a newcomer. So NOON can bump into an S while it's
+  crossing a plank, and march on as SNOON with nobody struck.
+- **Is a word that's made of keys a mistake?** No: `new` marches north, east and west, and `menu`
+  ends with an undo. Refusing them would mean refusing `nne`, or keeping a list of words.
 - **When is a town finished?** When the leader is back on the bandstand's site with every piece, so
   that the last dead end has to be backed out of too.
 - **Which marcher sets off a gag?** The one that it acts on: the first at a door, the middle one at
@@ -40,6 +50,6 @@ SPEC.md leaves these open. Each has the answer that the game takes for now.
 - A stride stops at a junction or a dead end, before a bystander or a gag, and after an accident.
 - Each reel starts again as NOON. `next`, `reel` and `town` work at any time and discard the film,
   except for `next` in the last reel. Nothing is saved between sittings.
-- A town that can be finished just by making for the nearest piece each time is never dealt.
 - Once a detour is undone, the prompter forgets the route that he worked out for it.
 - The finale leaves out moves that were undone. It pauses between pictures only on a terminal.
+  A caption names every accident, even if that takes it past the edge of the film.
