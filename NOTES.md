@@ -1,29 +1,7 @@
 # Notes
 
 ## Open questions
-SPEC.md leaves these open. Each has the answer that the game takes for now.
-
-- **What does a row of manholes do?** Two side by side take two marchers on one step. A row of three
-  also takes two: the marcher who is then last stands on the third, which stays open, and marches off
-  unharmed. One to a step, or all three, would be tidier, but towns are rehearsed under these rules.
-  Those would change 425 and 72 of the 600 towns of seeds 0 to 99. None of the 6,000 towns of seeds
-  0 to 999 has a row of three.
-- **Is a town too easy if making for the nearest piece can finish it?** The director tries that once,
-  and deals another town if it works. But where two pieces or two ways are equally near, he tries
-  only one. So 55 of those 6,000 towns can be finished by choosing the other, such as reel 1 of town
-  142. Refusing them would change what those seeds give.
-- **Does a gag take somebody who is already standing on it?** Not if they come to be the middle or
-  the last marcher because of an about-face or a newcomer. So NOON can bump into an S while it's
-  crossing a plank, and march on as SNOON with nobody struck.
-- **Is a word that's made of keys a mistake?** No: `new` marches north, east and west, and `menu`
-  ends with an undo. Refusing them would mean refusing `nne`, or keeping a list of words.
-- **When is a town finished?** When the leader is back on the bandstand's site with every piece, so
-  that the last dead end has to be backed out of too.
-- **Which marcher sets off a gag?** The one that it acts on: the first at a door, the middle one at
-  a plank, the last at a manhole.
-- **What is the middle of an even parade?** It has none, so the plank misses.
-- **What happens when the parade meets the policeman head on?** It marches over him. If he blocked
-  the way, he would cork every dead end.
+None.
 
 ## Rules that must always hold
 1. I can about-face exactly when my letters read the same both ways, real word or not, and there
@@ -34,8 +12,19 @@ SPEC.md leaves these open. Each has the answer that the game takes for now.
 4. Undo puts everything back exactly as it was.
 5. Each accident does just what it says to my letters, and the parade stays in one piece.
 6. The finale replays the route that I really took, all of it, two moves to a frame.
+7. Leaving a reel or the game and coming back gives me exactly the film that I left, with undo back
+   to its first frame. Nothing that I do in one reel changes another.
+8. A best is a route that really got me home. It's never lost, and never gets worse.
+9. My save is never left half written, and a file that's refused is never changed.
 
 ## Other rules that a player would notice
+- A town is finished when the leader is back on the site with every piece.
+- A gag is set off by the marcher that it acts on. It spares one who is already standing on it, and
+  becomes the middle or the last by an about-face or a newcomer. An even parade has no middle.
+- Two manholes side by side take two marchers on one step. A row of three also takes two.
+- The parade marches over a policeman whom it meets head on.
+- A town isn't dealt if making for the nearest piece finishes it. Only one side of a tie is tried.
+- A word that's made of keys is moves, so `new` marches north, east and west.
 - A bystander takes the lead from where they stand, so nobody else moves on that step.
 - Gags go off only on a marching step, and all of them spare a lone marcher.
 - A step sets off the leader's gag first, then the plank, and then the manhole.
@@ -48,8 +37,18 @@ SPEC.md leaves these open. Each has the answer that the game takes for now.
 - A line with a typing mistake is refused whole. A refused move drops the rest of its line, and so
   does finishing the town.
 - A stride stops at a junction or a dead end, before a bystander or a gag, and after an accident.
-- Each reel starts again as NOON. `next`, `reel` and `town` work at any time and discard the film,
-  except for `next` in the last reel. Nothing is saved between sittings.
+- Each reel of each town has its own film, which starts as NOON. `next`, `reel` and `town` work at
+  any time, except for `next` in the last reel, and show that film as it was left, with no finale.
+  The prompter's route is kept with it.
+- Each arrival home is a finish. The best has the fewest moves, then is unprompted, then is the
+  earliest. A `hint` anywhere but at home marks the film as prompted until its next `restart`.
+- A count of moves has commas, as in `1,200 moves`. A position has none, as in `at move 1200`.
+- Only `--save FILE` writes anything, and FILE is up to date before anything is printed. If it's
+  unreadable, empty, damaged, not a save or in use, or a write fails, the sitting ends with 2.
+- A saved reel is checked against the rules when it's visited, or listed by `scores`. Until then,
+  a bad one is carried along as it is, and the other reels can be played.
+- If FILE is a link, the file that it leads to is the save. If FILE is removed or replaced during a
+  sitting, the next write fails, and leaves whatever is there alone.
 - Once a detour is undone, the prompter forgets the route that he worked out for it.
 - The finale leaves out moves that were undone. It pauses between pictures only on a terminal.
   A caption names every accident, even if that takes it past the edge of the film.
