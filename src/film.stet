@@ -43,6 +43,16 @@ pub fn Film.new(take streets: Streets, take opening: Scene) -> Film {
   Film { streets, frames: [], now: opening }
 }
 
+// Films a whole route. Returns none if the rules refuse any of it.
+pub fn film_of(streets: Streets, opening: Scene, route: [Move]) -> Film? {
+  var film = Film(streets, opening)
+  for move in route {
+    _ = film.play(move) catch _ { return none }
+  }
+
+  film
+}
+
 pub fn Film.is_finished(self) -> Bool { @now.is_finished(@streets) }
 pub fn Film.route(self) -> List<Move> { @frames.map(frame => frame.move) }
 

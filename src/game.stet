@@ -10,8 +10,15 @@ import ./grid { Direction }
 import ./prompter { Prompter }
 import ./scene { Event, Move, Refusal }
 import ./screen
+import ./shelf { Can, Place, Shelf }
 
-pub type Game { seed: Int, district: District, film: Film, prompter: Prompter }
+pub type Game {
+  seed: Int,
+  district: District,
+  film: Film,
+  prompter: Prompter,
+  shelf: Shelf = Shelf {},  // Its can for the present reel is out of date.
+}
 
 // The finale, if there is one, comes after the lines.
 pub data Reply { lines: List<Text>, finale: List<Slide> = [], is_over: Bool = false }
@@ -31,14 +38,32 @@ pub spec fn Game.is_fresh(self) -> Bool {
     and identical(@film.streets, town.streets)
 }
 
-// Only `next`, `reel` and `town` lead to another town, and they start it afresh.
+// Takes a film down from the shelf.
+fn Game.resume(take shelf: Shelf, place: Place) -> Game {
+  Place { seed, district } = place
+  town = director.make_town(seed, district)
+  can = shelf.can_at(place)
+  film = can.develop(town) else panic("a can holds moves that were played")
+  Game { seed, district, film, prompter: Prompter(town.solution, can.rewrite), shelf }
+}
+
+fn Game.place(self) -> Place { Place { seed: @seed, district: @district } }
+
+// The shelf, with the present film put back on it.
+fn Game.packed(self) -> Shelf {
+  var shelf = copy @shelf
+  shelf.cans[@place()] = Can { route: @film.route(), rewrite: @prompter.rewrite() }
+  shelf
+}
+
+// Only `next`, `reel` and `town` lead to another town.
 pub spec fn Game.is_where_asked(self, before: Game, typed: Command) -> Bool {
   reel = before.district.reel()
   match typed {
     :next if reel == District.all.size => identical(self, before)
-    :next => @seed == before.seed and @district.reel() == reel + 1 and @is_fresh()
-    :reel(number) => @seed == before.seed and @district.reel() == number and @is_fresh()
-    :town(seed) => @seed == seed and @district == before.district and @is_fresh()
+    :next => @seed == before.seed and @district.reel() == reel + 1
+    :reel(number) => @seed == before.seed and @district.reel() == number
+    :town(seed) => @seed == seed and @district == before.district
     else => @seed == before.seed and @district == before.district
   }
 }
@@ -113,7 +138,7 @@ fn Game.go_on(edit self) -> List<Text> {
 }
 
 fn Game.go_to(edit self, seed: Int, district: District) -> List<Text> {
-  self = Game(seed, district)
+  self = Game.resume(@packed(), Place { seed, district })
   @opening_titles()
 }
 

@@ -112,13 +112,15 @@ test "restart cranks the whole reel back" {
   expect game == crooked_town()
 }
 
-test "next, reel and town each start afresh, but there's nothing after the last reel" {
+fn present_reel(game: Game) -> Game { Game { ..game, shelf: Shelf {} } }
+
+test "a reel starts afresh on its first visit, but there's nothing after the last reel" {
   var game = Game(7, :mews)
   _ = game.respond("m")
   _ = game.respond("town 8")
-  expect game == Game(8, :mews)
+  expect present_reel(game) == Game(8, :mews)
   _ = game.respond("next")
-  expect game == Game(8, :hotel_row)
+  expect present_reel(game) == Game(8, :hotel_row)
   _ = game.respond("reel 6")
   _ = game.respond("m")
   expect game.respond("next").lines[0].starts_with("That was the last reel.")
@@ -226,4 +228,26 @@ test "in a real town, the cards tell of every accident and the finale of every m
   for i, caption in captions {
     expect reply.finale[i + 1].lines.last() is some(line) and line.starts_with("│ │ {caption} ")
   }
+}
+
+fn type_in(edit game: Game, lines: [Str]) {
+  for line in lines { _ = game.respond(line) }
+}
+
+test "a film is as it was left, whatever is done in other reels" {
+  var game = Game(1927, :mews)
+  type_in(edit game, ["m", "hint", "4e 4n 5w"])
+  left = copy game
+  (away, back) = each(
+    ("look", "reel 1"),
+    ("look", "town 1927"),
+    ("next,m,hint,restart", "reel 1"),
+    ("town 182,w 2s,U", "town 1927"),
+  )
+
+  type_in(edit game, away.split(',').list())
+  expect game.respond(back) == Reply { lines: left.opening_titles() }
+  expect present_reel(game) == present_reel(left)
+  _ = game.respond("99u")
+  expect game.film == Game(1927, :mews).film
 }

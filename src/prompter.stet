@@ -19,8 +19,17 @@ pub type Hint = play(List<Move>) | undo(Size)
 // The script's first `borrowed` moves are the player's own, which he doesn't recommend.
 pub type Prompter { solution: List<Move>, script: List<Move>, borrowed: Size = 0 }
 
-pub fn Prompter.new(take solution: List<Move>) -> Prompter {
-  Prompter { solution, script: solution }
+// A script that isn't the town's own. It's kept with its film, since a new search on each return
+// might choose another way each time, and lead the player in circles.
+pub data Rewrite { script: List<Move>, borrowed: Size }
+
+pub fn Prompter.new(take solution: List<Move>, rewrite: Rewrite? = none) -> Prompter {
+  Rewrite { script, borrowed } = rewrite else return Prompter { solution, script: solution }
+  Prompter { solution, script, borrowed }
+}
+
+pub fn Prompter.rewrite(self) -> Rewrite? {
+  if @borrowed == 0 { none } else { Rewrite { script: copy @script, borrowed: @borrowed } }
 }
 
 // The next few moves or, if he finds no way on, how many to undo to reach a scene that has one.
