@@ -6,6 +6,7 @@ import ./director
 import ./district { District }
 import ./film { Film, Frame }
 import ./finale { Slide, finale }
+import ./finish { Finish }
 import ./grid { Direction }
 import ./prompter { Prompter }
 import ./scene { Event, Move, Refusal }
@@ -17,11 +18,18 @@ pub type Game {
   district: District,
   film: Film,
   prompter: Prompter,
+  is_prompted: Bool = false,  // A hint has been given since the last restart.
+  best: Finish? = none,
   shelf: Shelf = Shelf {},  // Its can for the present reel is out of date.
 }
 
-// The finale, if there is one, comes after the lines.
-pub data Reply { lines: List<Text>, finale: List<Slide> = [], is_over: Bool = false }
+// The finale, if there is one, comes between the lines and the epilogue.
+pub data Reply {
+  lines: List<Text>,
+  finale: List<Slide> = [],
+  epilogue: List<Text> = [],
+  is_over: Bool = false,
+}
 
 pub fn Game.new(seed: Int, district: District) -> Game {
   claim result.seed == seed and result.district == district and result.is_fresh()
@@ -44,7 +52,8 @@ fn Game.resume(take shelf: Shelf, place: Place) -> Game {
   town = director.make_town(seed, district)
   can = shelf.can_at(place)
   film = can.develop(town) else panic("a can holds moves that were played")
-  Game { seed, district, film, prompter: Prompter(town.solution, can.rewrite), shelf }
+  prompter = Prompter(town.solution, can.rewrite)
+  Game { seed, district, film, prompter, is_prompted: can.is_prompted, best: can.best, shelf }
 }
 
 fn Game.place(self) -> Place { Place { seed: @seed, district: @district } }
@@ -52,7 +61,13 @@ fn Game.place(self) -> Place { Place { seed: @seed, district: @district } }
 // The shelf, with the present film put back on it.
 fn Game.packed(self) -> Shelf {
   var shelf = copy @shelf
-  shelf.cans[@place()] = Can { route: @film.route(), rewrite: @prompter.rewrite() }
+  shelf.cans[@place()] = Can {
+    route: @film.route(),
+    rewrite: @prompter.rewrite(),
+    is_prompted: @is_prompted,
+    best: @best,
+  }
+
   shelf
 }
 
@@ -116,9 +131,13 @@ fn Game.obey(edit self, typed: Command) -> Reply {
     :look => screen.legend(@district) + screen.view(@film)
     :help => screen.help()
     :hint if @film.is_finished() => ["The prompter has gone home."]
-    :hint => [screen.whisper(@prompter.hint(@film))]
+    :hint => {
+      @is_prompted = true
+      [screen.whisper(@prompter.hint(@film))]
+    }
     :restart => {
       while @film.undo() is not none {}
+      @is_prompted = false
       @opening_titles()
     }
     :next => @go_on()
@@ -162,11 +181,20 @@ fn Game.carry_out(edit self, orders: [Order]) -> Reply {
     }
 
     if @film.is_finished() {
-      return Reply { lines: lines + screen.view(@film), finale: finale(@film, @district) }
+      epilogue: List<Text> = [@record_finish()]
+      return Reply { lines: lines + screen.view(@film), finale: finale(@film, @district), epilogue }
     }
   }
 
   Reply { lines: lines + screen.view(@film) }
+}
+
+// Returns the line that says whether it's a new best.
+fn Game.record_finish(edit self) -> Text {
+  finish = Finish { route: @film.route(), is_prompted: @is_prompted }
+  if @best is some(best) and not finish.beats(best) { return screen.verdict(best, is_new: false) }
+  @best = finish
+  screen.verdict(finish, is_new: true)
 }
 
 // It fails with a Refusal.

@@ -251,3 +251,46 @@ test "a film is as it was left, whatever is done in other reels" {
   _ = game.respond("99u")
   expect game.film == Game(1927, :mews).film
 }
+
+// Types lines that have commas between them, and returns what's said of the last one's finish.
+fn verdict_after(edit game: Game, lines: Str) -> Text? {
+  var reply = Reply { lines: [] }
+  for line in lines.split(',') { reply = game.respond(line) }
+  copy reply.epilogue.last()
+}
+
+test "the best finish has the fewest moves, and then is unprompted" {
+  (lines, verdict) = each(
+    ("3m 3u e f 2w", "A new best: 4 moves."),
+    ("e f m 2w,3u 2w", "A new best: 4 moves."),
+    ("e f 2w,u m w", "Your best is still 4 moves."),
+    ("e f 2w,u w", "Your best is still 4 moves."),
+    ("e f m 2w,3u,hint,2w", "A new best: 4 moves (prompted)."),
+    ("e f 2w,u,hint,w", "Your best is still 4 moves."),
+    ("e,hint,f 2w,restart,e f 2w", "A new best: 4 moves."),
+    ("e,hint,f 2w,restart,m e f 2w", "Your best is still 4 moves (prompted)."),
+    ("e,hint,f 2w,9u e f 2w", "Your best is still 4 moves (prompted)."),  // Undo isn't a restart.
+    ("e f m 2w,hint,3u 2w", "A new best: 4 moves."),  // A hint at home doesn't count.
+  )
+
+  var game = game_in("NOON", "#&4321$#")
+  expect verdict_after(edit game, lines) == verdict
+}
+
+test "of two finishes that tie, the earlier is kept" {
+  var game = game_in("NOON", "#&4321$#")
+  type_in(edit game, ["m e f 2w", "restart", "e m f 2w"])
+  expect game.best is some(best) and command.spell(best.route) == "m e f 2w"
+}
+
+const way_home_in_182 = "w 2s 10e 2n 2e 2n f 4s f 2w 2s 2w 2n 3w"
+
+test "a best and a hint each belong to their own reel" {
+  var game = Game(182, :mews)
+  type_in(edit game, ["hint", "next", "restart", "reel 1"])
+  expect verdict_after(edit game, way_home_in_182) == "A new best: 36 moves (prompted)."
+  expect verdict_after(edit game, "town 1,town 182,u w")
+    == "Your best is still 36 moves (prompted)."
+  type_in(edit game, ["restart", "next", "hint", "reel 1"])
+  expect verdict_after(edit game, way_home_in_182) == "A new best: 36 moves."
+}

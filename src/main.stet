@@ -29,6 +29,7 @@ fn main() -> u8 {
     reply = game.respond((line else break).utf8_lossy())
     print(reply.lines)
     project(reply.finale)
+    print(reply.epilogue)
     if reply.is_over { break }
   }
 

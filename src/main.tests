@@ -20,7 +20,7 @@ test "a pipe gets every line of the finale, in order" with scenarios {
   typed = command.spell(director.make_town(7, :mews).solution)
   var game = Game(7, :mews)
   reply = game.respond(typed)
-  lines = reply.lines + reply.finale.flat_map(slide => slide.lines)
+  lines = reply.lines + reply.finale.flat_map(slide => slide.lines) + reply.epilogue
   with_game(() => {
     expect run_command("--town 7", input: "{typed}\n").stdout.ends_with("{lines.join("\n")}\n")
   })

@@ -3,6 +3,7 @@ import ./cards
 import ./command { Mistake }
 import ./district { District }
 import ./film { Film }
+import ./finish { Finish }
 import ./picture
 import ./prompter { Hint }
 import ./scene { Refusal }
@@ -72,6 +73,14 @@ fn status(film: Film) -> Text {
   ways = film.now.ways_on(film.streets).map(way => command.spell([:march(way)]))
   onward = if ways.is_empty() { "No way on." } else { "Ways on: {ways.join(" ")}" }
   "Move {film.frames.size}. {word} {turning} about-face. {goal} {onward}"
+}
+
+fn length(finish: Finish) -> Text {
+  finish.route.size.with_noun("move", "moves") + if finish.is_prompted { " (prompted)" } else { "" }
+}
+
+pub fn verdict(best: Finish, is_new: Bool) -> Text {
+  if is_new { "A new best: {length(best)}." } else { "Your best is still {length(best)}." }
 }
 
 pub fn whisper(hint: Hint) -> Text {

@@ -2,6 +2,7 @@
 // away as just its moves, and is made again by playing them.
 import ./district { District }
 import ./film { Film, film_of }
+import ./finish { Finish }
 import ./prompter { Rewrite }
 import ./scene { Move }
 import ./town { Town }
@@ -10,7 +11,12 @@ import ./town { Town }
 pub data Place { seed: Int, district: District }
 
 // All that's kept of one reel. A reel that has never been played has an empty can.
-pub data Can { route: List<Move> = [], rewrite: Rewrite? = none }
+pub data Can {
+  route: List<Move> = [],
+  rewrite: Rewrite? = none,
+  is_prompted: Bool = false,
+  best: Finish? = none,
+}
 
 pub data Shelf { cans: Map<Place, Can> = Map() }
 
