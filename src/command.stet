@@ -15,6 +15,7 @@ pub type Command =
   | look
   | help
   | hint
+  | replay
   | restart
   | next
   | reel(Reel)
@@ -38,6 +39,7 @@ pub fn parse(line: Str) -> Command {
     [] | ["look"] | ["l"] => :look
     ["help"] | ["?"] => :help
     ["hint"] | ["h"] => :hint
+    ["replay"] => :replay
     ["restart"] => :restart
     ["next"] => :next
     ["quit"] | ["q"] | ["exit"] => :quit

@@ -81,14 +81,7 @@ fn closing_titles(film: Film, district: District) -> List<Text> {
   is_last = district.reel() == District.all.size
   words = ["", if is_last { "T H E   E N D" } else { "END OF REEL {district.reel()}" }]
   score = "~ {film.frames.size.with_noun("move", "moves")} and {accidents} ~"
-  onward = if is_last {
-    "Type town and a number for another town."
-  } else {
-    "Type next for the next reel."
-  }
-
   cards.card(bandstand(Piece.all[..district.pieces], film.now.parade.word()) + words + [score])
-    + [onward]
 }
 
 // The later districts have grander bandstands, with more pieces.

@@ -4,7 +4,7 @@ import ./command { Command, Mistake, Order }
 import ./cutting { cut_of, has_obeyed, is_same_town, one_undo }
 import ./director
 import ./district { District }
-import ./film { Film, Frame }
+import ./film { Film, Frame, film_of }
 import ./finale { Slide, finale }
 import ./finish { Finish }
 import ./grid { Direction }
@@ -65,7 +65,7 @@ fn Game.packed(self) -> Shelf {
     route: @film.route(),
     rewrite: @prompter.rewrite(),
     is_prompted: @is_prompted,
-    best: @best,
+    best: copy @best,
   }
 
   shelf
@@ -104,8 +104,8 @@ pub fn Game.respond(edit self, line: Str) -> Reply {
 
   claim if line == "restart" { identical(cut_of(@film), was.back_to(0)) }
 
-  // The finale is of this film, and comes when the parade gets home.
-  claim if not result.finale.is_empty() {
+  // Unless it's a replay, the finale is of this film, and comes when the parade gets home.
+  claim if not result.finale.is_empty() and not (command.parse(line) returns :replay) {
     @film.is_finished() and result.finale == finale(@film, @district)
   }
 
@@ -122,7 +122,7 @@ pub fn Game.respond(edit self, line: Str) -> Reply {
 
 fn Game.obey(edit self, typed: Command) -> Reply {
   // Nothing moves unless the player moves it.
-  claim if typed is :look | :help | :hint | :quit { identical(@film, old @film) }
+  claim if typed is :look | :help | :hint | :replay | :quit { identical(@film, old @film) }
   claim has_obeyed(old @film, typed, @film)
   claim @is_where_asked(old self, typed)
 
@@ -135,6 +135,7 @@ fn Game.obey(edit self, typed: Command) -> Reply {
       @is_prompted = true
       [screen.whisper(@prompter.hint(@film))]
     }
+    :replay => return @replay()
     :restart => {
       while @film.undo() is not none {}
       @is_prompted = false
@@ -147,6 +148,16 @@ fn Game.obey(edit self, typed: Command) -> Reply {
   }
 
   Reply { lines, is_over: typed is :quit }
+}
+
+fn Game.replay(self) -> Reply {
+  best = @best else return Reply { lines: ["This reel has no finish to replay yet."] }
+  film = film_of(@film.streets, @film.scene_after(0), best.route) else panic("a best gets home")
+  Reply {
+    lines: [],
+    finale: finale(film, @district),
+    epilogue: ["Route: {command.spell(best.route)}"] + screen.view(@film),
+  }
 }
 
 fn Game.go_on(edit self) -> List<Text> {
@@ -181,7 +192,7 @@ fn Game.carry_out(edit self, orders: [Order]) -> Reply {
     }
 
     if @film.is_finished() {
-      epilogue: List<Text> = [@record_finish()]
+      epilogue: List<Text> = [screen.onward(@district), @record_finish()]
       return Reply { lines: lines + screen.view(@film), finale: finale(@film, @district), epilogue }
     }
   }

@@ -294,3 +294,16 @@ test "a best and a hint each belong to their own reel" {
   type_in(edit game, ["restart", "next", "hint", "reel 1"])
   expect verdict_after(edit game, way_home_in_182) == "A new best: 36 moves."
 }
+
+test "replay shows the best's finale and route, and then the present" {
+  var game = game_in("NOON", "#&4321$#")
+  expect game.respond("replay") == Reply { lines: ["This reel has no finish to replay yet."] }
+  arrival = game.respond("e f 2w")
+  expect arrival.epilogue == ["Type next for the next reel.", "A new best: 4 moves."]
+
+  _ = game.respond(each("look", "u m w", "2u", "restart"))
+  before = copy game
+  epilogue = ["Route: e f 2w"] + screen.view(game.film)
+  expect game.respond("replay") == Reply { lines: [], finale: arrival.finale, epilogue }
+  expect game == before
+}

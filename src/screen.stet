@@ -51,11 +51,14 @@ pub fn help() -> List<Text> {
     "If the policeman is in your way, march over him. He's P* until he gets up.",
     "  hint      ask the prompter for the next few moves",
     "  look      show the map and its key",
+    "  replay    watch this reel's best finish again, and see its route",
     "  restart   crank this reel back to its start",
     "  next      go on to the next reel",
     "  reel 3    go to any reel, from 1 to {District.all.size}",
     "  town 42   play this reel in another town",
     "  quit      go home",
+    "Every reel of every town keeps its film as you left it, and your best finish.",
+    "A finish is prompted if you've had a hint since that reel's last restart.",
   ]
 }
 
@@ -73,6 +76,15 @@ fn status(film: Film) -> Text {
   ways = film.now.ways_on(film.streets).map(way => command.spell([:march(way)]))
   onward = if ways.is_empty() { "No way on." } else { "Ways on: {ways.join(" ")}" }
   "Move {film.frames.size}. {word} {turning} about-face. {goal} {onward}"
+}
+
+// It follows the closing card of an arrival, but not of a replay.
+pub fn onward(district: District) -> Text {
+  if district.reel() == District.all.size {
+    "Type town and a number for another town."
+  } else {
+    "Type next for the next reel."
+  }
 }
 
 fn length(finish: Finish) -> Text {
