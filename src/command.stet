@@ -15,6 +15,7 @@ pub type Command =
   | look
   | help
   | hint
+  | scores
   | replay
   | restart
   | next
@@ -39,6 +40,7 @@ pub fn parse(line: Str) -> Command {
     [] | ["look"] | ["l"] => :look
     ["help"] | ["?"] => :help
     ["hint"] | ["h"] => :hint
+    ["scores"] => :scores
     ["replay"] => :replay
     ["restart"] => :restart
     ["next"] => :next

@@ -1,4 +1,5 @@
 // A sitting at the pictures: it takes a typed line, and returns the lines to print.
+import ./backlot { Backlot }
 import ./cards
 import ./command { Command, Mistake, Order }
 import ./cutting { cut_of, has_obeyed, is_same_town, one_undo }
@@ -10,7 +11,7 @@ import ./finish { Finish }
 import ./grid { Direction }
 import ./prompter { Prompter }
 import ./scene { Event, Move, Refusal }
-import ./screen
+import ./screen { Standing }
 import ./shelf { Can, Place, Shelf }
 
 pub type Game {
@@ -21,6 +22,7 @@ pub type Game {
   is_prompted: Bool = false,  // A hint has been given since the last restart.
   best: Finish? = none,
   shelf: Shelf = Shelf {},  // Its can for the present reel is out of date.
+  backlot: Backlot = Backlot(),
 }
 
 // The finale, if there is one, comes between the lines and the epilogue.
@@ -47,13 +49,22 @@ pub spec fn Game.is_fresh(self) -> Bool {
 }
 
 // Takes a film down from the shelf.
-fn Game.resume(take shelf: Shelf, place: Place) -> Game {
+fn Game.resume(take shelf: Shelf, place: Place, take backlot: Backlot = Backlot()) -> Game {
   Place { seed, district } = place
-  town = director.make_town(seed, district)
+  town = backlot.town_at(place)
   can = shelf.can_at(place)
   film = can.develop(town) else panic("a can holds moves that were played")
   prompter = Prompter(town.solution, can.rewrite)
-  Game { seed, district, film, prompter, is_prompted: can.is_prompted, best: can.best, shelf }
+  Game {
+    seed,
+    district,
+    film,
+    prompter,
+    is_prompted: can.is_prompted,
+    best: can.best,
+    shelf,
+    backlot,
+  }
 }
 
 fn Game.place(self) -> Place { Place { seed: @seed, district: @district } }
@@ -122,7 +133,10 @@ pub fn Game.respond(edit self, line: Str) -> Reply {
 
 fn Game.obey(edit self, typed: Command) -> Reply {
   // Nothing moves unless the player moves it.
-  claim if typed is :look | :help | :hint | :replay | :quit { identical(@film, old @film) }
+  claim if typed is :look | :help | :hint | :scores | :replay | :quit {
+    identical(@film, old @film)
+  }
+
   claim has_obeyed(old @film, typed, @film)
   claim @is_where_asked(old self, typed)
 
@@ -135,6 +149,7 @@ fn Game.obey(edit self, typed: Command) -> Reply {
       @is_prompted = true
       [screen.whisper(@prompter.hint(@film))]
     }
+    :scores => screen.scores(@seed, @standings())
     :replay => return @replay()
     :restart => {
       while @film.undo() is not none {}
@@ -148,6 +163,19 @@ fn Game.obey(edit self, typed: Command) -> Reply {
   }
 
   Reply { lines, is_over: typed is :quit }
+}
+
+fn Game.standings(edit self) -> List<Standing> {
+  shelf = @packed()
+  var standings = List<Standing>()
+  for district in District.all {
+    place = Place { seed: @seed, district }
+    can = shelf.can_at(place)
+    film = can.develop(@backlot.town_at(place)) else panic("a can holds moves that were played")
+    standings.push(Standing { best: can.best, moves: can.route.size, is_home: film.is_finished() })
+  }
+
+  standings
 }
 
 fn Game.replay(self) -> Reply {
@@ -168,7 +196,7 @@ fn Game.go_on(edit self) -> List<Text> {
 }
 
 fn Game.go_to(edit self, seed: Int, district: District) -> List<Text> {
-  self = Game.resume(@packed(), Place { seed, district })
+  self = Game.resume(@packed(), Place { seed, district }, copy @backlot)
   @opening_titles()
 }
 

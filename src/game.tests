@@ -112,7 +112,7 @@ test "restart cranks the whole reel back" {
   expect game == crooked_town()
 }
 
-fn present_reel(game: Game) -> Game { Game { ..game, shelf: Shelf {} } }
+fn present_reel(game: Game) -> Game { Game { ..game, shelf: Shelf {}, backlot: Backlot() } }
 
 test "a reel starts afresh on its first visit, but there's nothing after the last reel" {
   var game = Game(7, :mews)
@@ -306,4 +306,29 @@ test "replay shows the best's finale and route, and then the present" {
   epilogue = ["Route: e f 2w"] + screen.view(game.film)
   expect game.respond("replay") == Reply { lines: [], finale: arrival.finale, epilogue }
   expect game == before
+}
+
+test "scores lists the present town's reels, and changes nothing" {
+  var game = Game(182, :mews)
+  type_in(edit game, ["hint", way_home_in_182, "next"])
+  _ = game.respond("s 4w 3n f 2e 2s 6w 4n f 6e 2n 4w 4n 2w 2n 2e f 2e 4s 6e 2n 4e 2s 2w f 4w 2n w")
+  type_in(edit game, ["65u", "reel 3", "town 1", "m", "town 182"])
+  before = copy game
+  expect game.respond("scores") == Reply {
+    lines: [
+      "Town 182",
+      "Reel 1: best 36 moves (prompted); home",
+      "Reel 2: best 77 moves; at move 12",
+      "Reel 3: no finish; at move 0",
+      "Reel 4: no finish; at move 0",
+      "Reel 5: no finish; at move 0",
+      "Reel 6: no finish; at move 0",
+      "Finished 2 of 6, in 113 moves.",
+    ],
+  }
+
+  expect game == Game { ..before, backlot: game.backlot }
+
+  _ = game.respond("2m")
+  expect game.respond("scores").lines[3] == "Reel 3: no finish; at move 2"
 }

@@ -51,6 +51,7 @@ pub fn help() -> List<Text> {
     "If the policeman is in your way, march over him. He's P* until he gets up.",
     "  hint      ask the prompter for the next few moves",
     "  look      show the map and its key",
+    "  scores    list your best finishes in this town",
     "  replay    watch this reel's best finish again, and see its route",
     "  restart   crank this reel back to its start",
     "  next      go on to the next reel",
@@ -93,6 +94,22 @@ fn length(finish: Finish) -> Text {
 
 pub fn verdict(best: Finish, is_new: Bool) -> Text {
   if is_new { "A new best: {length(best)}." } else { "Your best is still {length(best)}." }
+}
+
+// How one reel stands: its best, and how far its film has got.
+pub data Standing { best: Finish?, moves: Size, is_home: Bool }
+
+pub fn scores(seed: Int, reels: [Standing]) -> List<Text> {
+  var lines: List<Text> = ["Town {seed}"]
+  for i, reel in reels {
+    best = if reel.best is some(finish) { "best {length(finish)}" } else { "no finish" }
+    position = if reel.is_home { "home" } else { "at move {reel.moves}" }
+    lines.push("Reel {i + 1}: {best}; {position}")
+  }
+
+  lengths = reels.filter_map(reel => reel.best.map(best => best.route.size))
+  lines
+    + ["Finished {lengths.size} of {reels.size}, in {lengths.sum().with_noun("move", "moves")}."]
 }
 
 pub fn whisper(hint: Hint) -> Text {
