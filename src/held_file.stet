@@ -1,0 +1,69 @@
+// A file that one sitting has to itself, and only ever replaces whole.
+//
+// The lock is on the file itself, so it holds under any name, and leaves nothing in the folder.
+// `io.save` would put an unlocked file in its place, so each new version is locked as a draft.
+import file_details
+import io
+import system { Disk, Overwrite }
+import unix { FileInfo }
+
+// `file` is none until a missing file has been created.
+pub type HeldFile { file: io.File? }
+
+// Fails with :busy if another sitting holds it.
+pub fn hold(path: Path) -> HeldFile {
+  file = io.open_to_write(path, create: false) catch io.Error { reason: :missing, .. } {
+    return HeldFile { file: none }
+  }
+
+  file.lock(0s)
+
+  // Its holder may have just let go of this version, after writing a newer one.
+  if not is_at(file, path) { fail io.error(path, :busy) }
+  HeldFile { file }
+}
+
+fn is_at(file: io.File, path: Path) -> Bool {
+  io.stat(path) is some(there) and there.is_same_file(file.stat())
+}
+
+// Returns none if the file is missing.
+pub fn HeldFile.read(self) -> List<u8>? { (try @file).read_all() }
+
+// `path` is the one that was held.
+pub fn HeldFile.write(edit self, path: Path, contents: [u8]) {
+  if @file is some(file) and not is_at(file, path) { fail io.error(path, :changed) }
+
+  target = file_details.resolve_link(path)
+  name = target.name() else fail io.error(path, :invalid)
+  folder = match FileInfo.open_parent(target, :manage) {
+    :ok(folder) => folder
+    :failed(reason) => fail io.error(path, reason)
+  }
+
+  // If two sittings both found the file missing, only one gets to create it.
+  overwrite: Overwrite = if @file is none { :nothing } else { :writable }
+  draft = match Disk.draft(folder, name.bytes, overwrite, none) {
+    :ok(handle) => io.File.of(handle, path.display())
+    :failed(reason) => fail io.error(path, reason)
+  }
+
+  publish(draft, contents) catch e {
+    _ = Disk.unlink(draft.handle)
+    fail e
+  }
+
+  @file = draft
+  io.sync_parent(target)
+}
+
+fn publish(draft: io.File, contents: [u8]) {
+  draft.lock(0s)
+  draft.add(contents)
+  draft.sync()
+  match Disk.publish(draft.handle, even_if_canceled: false, stays_open: true) {
+    :done => {}
+    :failed(reason) => fail draft.error(reason)
+    else => fail draft.error(:other)
+  }
+}

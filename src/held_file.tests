@@ -1,0 +1,51 @@
+import system { FakeDisk }
+
+with Fs, Disk, FileInfo, FileControl = FakeDisk.new()
+
+test "a file stays held as it's rewritten, and its neighbors are free" {
+  var held = hold("a")
+  expect held.read() is none
+  for contents in ["one", "two"] {
+    held.write("a", contents)
+    expect io.read_text("a") == contents
+    expect hold("a") fails io.Error { reason: :busy, .. }
+  }
+
+  var neighbor = hold("b")
+  neighbor.write("b", "three")
+  expect io.list_names(".") == ["a", "b"]
+
+  _ = take held
+  expect hold("a").read() == copy "two".bytes
+}
+
+test "of two that find a file missing, only one creates it" {
+  var first = hold("a"), second = hold("a")
+  first.write("a", "one")
+  expect second.write("a", "two") fails io.Error { reason: :exists, .. }
+  expect io.read_text("a") == "one"
+}
+
+test "a link stays a link, and is held with its file" {
+  file_details.make_symlink("a", "link")
+  var held = hold("link")
+  for contents in ["one", "two"] { held.write("link", contents) }
+  expect io.read_text("a") == "two"
+  expect hold("a") fails io.Error { reason: :busy, .. }
+}
+
+test "a file that has taken the held one's place is left alone" {
+  var held = hold("a")
+  held.write("a", "one")
+  io.save("a", "a letter")
+  expect held.write("a", "two") fails io.Error { reason: :changed, .. }
+  expect io.read_text("a") == "a letter"
+}
+
+test "a full disk leaves the last version, and no draft" {
+  var held = hold("a")
+  held.write("a", "one")
+  Fs.free_bytes = 1
+  expect held.write("a", "two") fails io.Error { reason: :full, .. }
+  expect io.read_text("a") == "one" and io.list_names(".") == ["a"]
+}
