@@ -10,9 +10,10 @@ import ./finale { Slide, finale }
 import ./finish { Finish }
 import ./grid { Direction }
 import ./prompter { Prompter }
+import ./save { Save }
 import ./scene { Event, Move, Refusal }
 import ./screen { Standing }
-import ./shelf { Can, Place, Shelf }
+import ./shelf { Can, Place, Shelf, Unsound }
 
 pub type Game {
   seed: Int,
@@ -48,12 +49,12 @@ pub spec fn Game.is_fresh(self) -> Bool {
     and identical(@film.streets, town.streets)
 }
 
-// Takes a film down from the shelf.
-fn Game.resume(take shelf: Shelf, place: Place, take backlot: Backlot = Backlot()) -> Game {
+// Takes a film down from the shelf. It fails with Unsound.
+pub fn Game.resume(take shelf: Shelf, place: Place, take backlot: Backlot = Backlot()) -> Game {
   Place { seed, district } = place
   town = backlot.town_at(place)
   can = shelf.can_at(place)
-  film = can.develop(town) else panic("a can holds moves that were played")
+  film = can.develop(town) else fail Unsound { place }
   prompter = Prompter(town.solution, can.rewrite)
   Game {
     seed,
@@ -82,6 +83,8 @@ fn Game.packed(self) -> Shelf {
   shelf
 }
 
+pub fn Game.to_save(self) -> Save { Save { last_shown: @place(), shelf: @packed() } }
+
 // Only `next`, `reel` and `town` lead to another town.
 pub spec fn Game.is_where_asked(self, before: Game, typed: Command) -> Bool {
   reel = before.district.reel()
@@ -98,11 +101,12 @@ pub fn Game.opening_titles(self) -> List<Text> {
   screen.reel_card(@seed, @district) + screen.legend(@district) + screen.view(@film)
 }
 
+// It fails with Unsound if it would show a bad can from a save.
 pub fn Game.respond(edit self, line: Str) -> Reply {
   spec was = cut_of(old @film)
   claim if command.parse(line) fails _ { identical(self, old self) }
   claim if command.parse(line) returns typed { has_obeyed(old @film, typed, @film) }
-  claim if command.parse(line) returns typed { @is_where_asked(old self, typed) }
+  claim if succeeds and command.parse(line) returns typed { @is_where_asked(old self, typed) }
   claim if line == "u" { identical(cut_of(@film), was.before_last_move()) } by {
     // A line of one undo is just that undo.
     one_undo(was, old @film.streets, :undo)
@@ -116,7 +120,7 @@ pub fn Game.respond(edit self, line: Str) -> Reply {
   claim if line == "restart" { identical(cut_of(@film), was.back_to(0)) }
 
   // Unless it's a replay, the finale is of this film, and comes when the parade gets home.
-  claim if not result.finale.is_empty() and not (command.parse(line) returns :replay) {
+  claim if succeeds and not result.finale.is_empty() and not (command.parse(line) returns :replay) {
     @film.is_finished() and result.finale == finale(@film, @district)
   }
 
@@ -124,7 +128,7 @@ pub fn Game.respond(edit self, line: Str) -> Reply {
   claim if command.parse(line) returns :orders(orders)
       and @film.is_finished()
       and (not (old @film).is_finished() or orders.first() is some(:undo | :undo_accident)) {
-    not result.finale.is_empty()
+    succeeds and not result.finale.is_empty()
   }
 
   typed = command.parse(line) catch mistake { return Reply { lines: [screen.correction(mistake)] } }
@@ -138,7 +142,8 @@ fn Game.obey(edit self, typed: Command) -> Reply {
   }
 
   claim has_obeyed(old @film, typed, @film)
-  claim @is_where_asked(old self, typed)
+  claim if succeeds { @is_where_asked(old self, typed) }
+  claim if fails { typed is :next | :reel(_) | :town(_) | :scores }
 
   lines = match typed {
     :orders(orders) => return @carry_out(orders)
@@ -171,7 +176,7 @@ fn Game.standings(edit self) -> List<Standing> {
   for district in District.all {
     place = Place { seed: @seed, district }
     can = shelf.can_at(place)
-    film = can.develop(@backlot.town_at(place)) else panic("a can holds moves that were played")
+    film = can.develop(@backlot.town_at(place)) else fail Unsound { place }
     standings.push(Standing { best: can.best, moves: can.route.size, is_home: film.is_finished() })
   }
 

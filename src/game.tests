@@ -1,5 +1,5 @@
 import random
-import ./sketch { sketch }
+import ./sketch { moves_of, sketch }
 
 fn game_in(word: Str, drawing: Str) -> Game {
   town = sketch(word, drawing)
@@ -331,4 +331,25 @@ test "scores lists the present town's reels, and changes nothing" {
 
   _ = game.respond("2m")
   expect game.respond("scores").lines[3] == "Reel 3: no finish; at move 2"
+}
+
+test "a bad can is refused before it's shown, and carried along until then" {
+  bad = each(
+    Can { route: moves_of("n") },
+    Can { best: Finish { route: moves_of("n"), is_prompted: false } },
+    Can { best: Finish { route: moves_of("w"), is_prompted: false } },
+    Can { rewrite: prompter.Rewrite { script: moves_of("w"), borrowed: 1 } },
+    Can {
+      rewrite: prompter.Rewrite { script: director.make_town(182, :mews).solution, borrowed: 999 },
+    },
+  )
+
+  place = Place { seed: 182, district: :mews }
+  shelf = Shelf { cans: Map.of_pairs([(place, bad)]) }
+  expect Game.resume(shelf, place) fails Unsound { .. }
+
+  var game = Game.resume(shelf, Place { seed: 182, district: :hotel_row })
+  for line in ["reel 1", "scores"] { expect game.respond(line) fails Unsound { .. } }
+  _ = game.respond("m")
+  expect game.to_save().shelf.can_at(place) == bad
 }

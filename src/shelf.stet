@@ -5,7 +5,7 @@ import ./film { Film, film_of }
 import ./finish { Finish }
 import ./prompter { Rewrite }
 import ./scene { Move }
-import ./town { Town }
+import ./town { Town, finishes }
 
 // One reel of one town.
 pub data Place { seed: Int, district: District }
@@ -22,5 +22,16 @@ pub data Shelf { cans: Map<Place, Can> = Map() }
 
 pub fn Shelf.can_at(self, place: Place) -> Can { @cans.get(place) else Can {} }
 
-// Returns none if the rules refuse what's in the can.
-pub fn Can.develop(self, town: Town) -> Film? { film_of(town.streets, town.opening, @route) }
+// The can at this place holds something that couldn't have been played there.
+pub data Unsound { place: Place }
+
+// Returns none if the rules refuse the can's route, or if its best or its script doesn't get home.
+pub fn Can.develop(self, town: Town) -> Film? {
+  Town { streets, opening, .. } = town
+  if @best is some(best) and not finishes(streets, opening, best.route) { return none }
+  if @rewrite is some(Rewrite { script, borrowed }) {
+    if borrowed > script.size or not finishes(streets, opening, script) { return none }
+  }
+
+  film_of(streets, opening, @route)
+}
