@@ -5,28 +5,72 @@ import tasks
 import ./district { District, Reel }
 import ./finale { Slide }
 import ./game { Game }
+import ./held_file
+import ./save { Flaw, Save }
 import ./screen
+import ./shelf { Place, Unsound }
 
 // Lead a parade of lettered marchers through a town of dead ends.
 data Options {
-  town: Int?,      // play town number N, which is the same every time
-  reel: Reel = 1,  // start at reel N
+  town: Int?,       // play town number N, which is the same every time
+  reel: Reel?,      // start at reel N
+  save: cli.File?,  // keep every film and best finish in FILE, and resume from it
 }
 
-Options is cli.Cli { town as "--town N", reel as "--reel N" }
+Options is cli.Cli {
+  town as "--town N", reel as "--reel N", save as "--save FILE"
+}
 
 // A town that's left to chance gets a number that's easy to pass on.
 const short_seeds = 10_000
 
 fn main() -> u8 {
   options = cli.read<Options>("parade") catch e { return cli.report(e) }
-  var game = Game(options.town else Random.below(short_seeds), District.all[options.reel - 1])
+  file = options.save else return play(first_game(options, none), _ => {})
+  play_and_save(options, file.path()) catch e {
+    problem = match e {
+      Flaw(:not_a_save) => "this isn't a save"
+      Flaw(:damaged) => "this save is damaged"
+      Unsound(Unsound { place }) => "reel {place.district.reel()} of town {place.seed} is damaged"
+      io.Error(io.Error { reason: :busy, .. }) => "another sitting is using it"
+      io.Error(error) => "{error.reason}"
+    }
+
+    io.print_error("parade: {file.text()}: {problem}")
+    2
+  }
+}
+
+fn play_and_save(options: Options, path: Path) -> u8 {
+  var file = held_file.hold(path)
+  var saved = file.read().map(contents => save.decode(contents))
+  play(first_game(options, saved), game => {
+    latest = game.to_save()
+    if saved != latest {
+      file.write(path, save.encode(latest))
+      saved = latest
+    }
+  })
+}
+
+fn first_game(options: Options, saved: Save?) -> Game {
+  district = District.all[(options.reel else 1) - 1]
+  Save { last_shown, shelf } =
+    saved else return Game(options.town else Random.below(short_seeds), district)
+  if options.town is none and options.reel is none { return Game.resume(shelf, last_shown) }
+  Game.resume(shelf, Place { seed: options.town else last_shown.seed, district })
+}
+
+// Nothing is shown until `keep` has had the game that it comes from.
+fn play<E>(take game: Game, keep: fn(Game) fails E) -> u8 {
+  keep(game)
   print(screen.title() + game.opening_titles())
 
   var input = io.stdin()
   loop {
     line = input.read_line() catch e { return io.report(2, "parade: {e}") }
     reply = game.respond((line else break).utf8_lossy())
+    keep(game)
     print(reply.lines)
     project(reply.finale)
     print(reply.epilogue)

@@ -1,5 +1,6 @@
 // These tests run the real main on a simulated machine.
-import server/scenarios { becomes_true, run_command, start_command }
+import crc
+import server/scenarios { becomes_true, read_file_bytes, run_command, start_command, write_file }
 import ./command
 import ./director
 
@@ -54,5 +55,110 @@ test "on a terminal, the finale takes its time" with scenarios {
     process.type_text("{command.spell(solution)}\n")
     expect not becomes_true(3s, () => process.terminal_output().contains("END OF REEL 1"))
     expect becomes_true(1m, () => process.terminal_output().contains("END OF REEL 1"))
+  })
+}
+
+// The owner's transcripts are up to 120 KB each, so all but their last lines are given as a CRC-32.
+fn expect_sitting(arguments: Str, typed: [Str], last_line: Str, checksum: u32) {
+  played = run_command(arguments, input: "{typed.join("\n")}\n")
+  expect played.exit_code == 0 and played.stderr == ""
+  expect played.stdout.lines().last() == last_line
+  expect crc.crc32(0, played.stdout) == checksum
+}
+
+test "the owner's sitting without a save" with scenarios {
+  with_game(() => {
+    expect_sitting(
+      "--town 1927",
+      [
+        "4e 4n 5w", "next", "m", "town 182", "reel 1", "w 2s", "town 1927", "reel 1", "U", "scores",
+        "restart", "replay", "scores",
+      ],
+      last_line: "Finished 0 of 6, in 0 moves.",
+      checksum: 0x8cbc5a4a,
+    )
+  })
+}
+
+test "the owner's four sittings with one save" with scenarios {
+  with_game(() => {
+    expect_sitting(
+      "--save parade.sav --town 182",
+      ["hint", "w 2s 10e 2n 2e 2n f", "next", "s 4w"],
+      last_line: "Move 5. NOON can about-face. 3 pieces to find. Ways on: n w",
+      checksum: 0xd4760b4f,
+    )
+    expect_sitting(
+      "--save parade.sav",
+      ["reel 1", "99u", "w 2s 10e 2n 2e 2n f 4s f 2w 2s 2w 2n 3w", "scores", "town 1927", "4e"],
+      last_line: "Move 4. NOON can about-face. 2 pieces to find. Ways on: n e s",
+      checksum: 0x70cd9fe3,
+    )
+    expect_sitting(
+      "--save parade.sav --town 182",
+      [
+        "u w",
+        "restart",
+        "w 2s 10e 2n 2e 2n f 4s f 2w 2s 2w 2n 3w",
+        "hint",
+        "u m w",
+        "restart",
+        "w",
+        "replay",
+      ],
+      last_line: "Move 1. NOON can about-face. 2 pieces to find. Ways on: n s w",
+      checksum: 0x4562bde7,
+    )
+    expect_sitting(
+      "--save parade.sav --reel 2",
+      [
+        "3n f 2e 2s 6w 4n f 6e 2n 4w 4n 2w 2n 2e f 2e 4s 6e 2n 4e 2s 2w f 4w 2n m w",
+        "hint",
+        "2u w",
+        "scores",
+        "town 1927",
+        "scores",
+      ],
+      last_line: "Finished 0 of 6, in 0 moves.",
+      checksum: 0x00c5168c,
+    )
+  })
+}
+
+fn expect_refusal(file: Str, problem: Str) {
+  before = read_file_bytes(file)
+  played = run_command("--save {file} --town 182", input: "w\n")
+  expect played.exit_code == 2 and played.stdout == ""
+  expect played.stderr == "parade: {file}: {problem}\n"
+  expect read_file_bytes(file) == before
+}
+
+fn save_with_a_bad_route() -> List<u8> {
+  place = Place { seed: 182, district: :mews }
+  cans = Map.of_pairs([(place, shelf.Can { route: [:march(:north)] })])
+  save.encode(Save { last_shown: place, shelf: shelf.Shelf { cans } })
+}
+
+test "a file that isn't a good save is refused, and left as it is" with scenarios {
+  with_game(() => {
+    write_file("letter.txt", "Dear Mayor, the bandstand is missing again.\n")
+    expect_refusal("letter.txt", "this isn't a save")
+    write_file("empty.sav", "")
+    expect_refusal("empty.sav", "this isn't a save")
+    write_file("short.sav", save_with_a_bad_route()[..50])
+    expect_refusal("short.sav", "this save is damaged")
+    write_file("forged.sav", save_with_a_bad_route())
+    expect_refusal("forged.sav", "reel 1 of town 182 is damaged")
+    expect_refusal("nowhere/parade.sav", "no such file or folder")
+  })
+}
+
+test "play resumes where it was, unless the options say otherwise" with scenarios {
+  (options, reel, town) =
+    each(("", 2, 7), ("--reel 1", 1, 7), ("--town 7", 1, 7), ("--town 8 --reel 3", 3, 8))
+  with_game(() => {
+    expect run_command("--save s --town 7 --reel 2").exit_code == 0
+    shown = run_command("--save s {options}").stdout
+    expect shown.contains("REEL {reel}:") and shown.contains("~ town {town} ~")
   })
 }

@@ -60,6 +60,7 @@ pub fn help() -> List<Text> {
     "  quit      go home",
     "Every reel of every town keeps its film as you left it, and your best finish.",
     "A finish is prompted if you've had a hint since that reel's last restart.",
+    "Start the game with --save FILE to keep all that between sittings.",
   ]
 }
 
