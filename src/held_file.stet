@@ -4,8 +4,12 @@
 // `io.save` would put an unlocked file in its place, so each new version is locked as a draft.
 import file_details
 import io
-import system { Disk, Overwrite }
+import system { Disk, OpenFile, Overwrite }
+import tasks
 import unix { FileInfo }
+
+// A sitting that lost the race to create the file blocks other drafts, until it finds that out.
+const wait_for_loser = 10s
 
 // `file` is none until a missing file has been created.
 pub type HeldFile { file: io.File? }
@@ -42,12 +46,15 @@ pub fn HeldFile.write(edit self, path: Path, contents: [u8]) {
   }
 
   // If two sittings both found the file missing, only one gets to create it.
-  overwrite: Overwrite = if @file is none { :nothing } else { :writable }
-  draft = match Disk.draft(folder, name.bytes, overwrite, none) {
-    :ok(handle) => io.File.of(handle, path.display())
-    :failed(reason) => fail io.error(path, reason)
+  handle = start_draft(
+    folder,
+    name.bytes,
+    if @file is none { :nothing } else { :writable },
+  ) catch reason {
+    fail io.error(path, reason)
   }
 
+  draft = io.File.of(handle, path.display())
   publish(draft, contents) catch e {
     _ = Disk.unlink(draft.handle)
     fail e
@@ -55,6 +62,17 @@ pub fn HeldFile.write(edit self, path: Path, contents: [u8]) {
 
   @file = draft
   io.sync_parent(target)
+}
+
+fn start_draft(folder: OpenFile, name: [u8], overwrite: Overwrite) -> OpenFile {
+  deadline = Clock.monotonic() + wait_for_loser
+  loop {
+    match Disk.draft(folder, name, overwrite, none) {
+      :ok(handle) => return handle
+      :failed(:busy) if Clock.monotonic() < deadline => _ = tasks.sleep(1ms)
+      :failed(reason) => fail reason
+    }
+  }
 }
 
 fn publish(draft: io.File, contents: [u8]) {

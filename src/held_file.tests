@@ -26,6 +26,28 @@ test "of two that find a file missing, only one creates it" {
   expect io.read_text("a") == "one"
 }
 
+// What the loser of that race has on the disk, until it finds out.
+fn keep_a_draft(how_long: Duration) {
+  :ok(folder) = FileInfo.open_parent("a", :manage) else panic("the folder is there")
+  :ok(draft) = Disk.draft(folder, "a", :nothing, none) else panic("there's no other draft")
+  _ = tasks.sleep(how_long)
+  _ = Disk.unlink(draft)
+}
+
+test "the one that lost the race to create a file doesn't stop the winner" {
+  var winner = hold("a")
+  winner.write("a", "one")
+  _ = tasks.all(
+    () => {
+      _ = tasks.sleep(10ms)
+      winner.write("a", "two")
+    },
+    () => keep_a_draft(100ms),
+  )
+
+  expect io.read_text("a") == "two"
+}
+
 test "a link stays a link, and is held with its file" {
   file_details.make_symlink("a", "link")
   var held = hold("link")

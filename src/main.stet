@@ -32,7 +32,7 @@ fn main() -> u8 {
       Flaw(:not_a_save) => "this isn't a save"
       Flaw(:damaged) => "this save is damaged"
       Unsound(Unsound { place }) => "reel {place.district.reel()} of town {place.seed} is damaged"
-      io.Error(io.Error { reason: :busy, .. }) => "another sitting is using it"
+      io.Error(io.Error { reason: :busy | :exists, .. }) => "another sitting is using it"
       io.Error(error) => "{error.reason}"
     }
 

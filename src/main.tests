@@ -162,3 +162,20 @@ test "play resumes where it was, unless the options say otherwise" with scenario
     expect shown.contains("REEL {reel}:") and shown.contains("~ town {town} ~")
   })
 }
+
+test "of several sittings that start on one new file, just one plays" with scenarios {
+  with_game(() => {
+    sittings = simulate(only: [], () => {
+      started = List.filled_by(3, _ => start_command("--save s --town 182"))
+      for sitting in started { sitting.type_text("m\nm\nm\n") }
+      _ = tasks.sleep(1m)
+      started
+    })
+
+    [winner] = sittings.filter(sitting => sitting.exit_code() is none) else panic("one is playing")
+    expect winner.stdout().contains("Move 3.")
+    expect sittings.count(sitting => sitting.exit_code() == 2 and sitting.stdout() == "") == 2
+    expect_refusal("s", "another sitting is using it")
+    expect run_command("--save neighbor --town 182").exit_code == 0
+  })
+}
