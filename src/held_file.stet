@@ -16,6 +16,7 @@ pub type HeldFile { file: io.File? }
 
 // Fails with :busy if another sitting holds it.
 pub fn hold(path: Path) -> HeldFile {
+  if path.display().ends_with("/") { fail io.error(path, :is_folder) }
   file = io.open_to_write(path, create: false) catch io.Error { reason: :missing, .. } {
     return HeldFile { file: none }
   }
@@ -31,8 +32,16 @@ fn is_at(file: io.File, path: Path) -> Bool {
   io.stat(path) is some(there) and there.is_same_file(file.stat())
 }
 
-// Returns none if the file is missing.
-pub fn HeldFile.read(self) -> List<u8>? { (try @file).read_all() }
+// Returns none if the file is missing. One that lacks the signature may be huge or endless, so it's
+// read no further, and comes back empty.
+pub fn HeldFile.read(self, signature: [u8]) -> List<u8>? {
+  file = try @file
+  if file.read_exact(0, signature.size) is some(start) and start == signature {
+    file.read_all()
+  } else {
+    List<u8>()
+  }
+}
 
 // `path` is the one that was held.
 pub fn HeldFile.write(edit self, path: Path, contents: [u8]) {

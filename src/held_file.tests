@@ -4,7 +4,7 @@ with Fs, Disk, FileInfo, FileControl = FakeDisk.new()
 
 test "a file stays held as it's rewritten, and its neighbors are free" {
   var held = hold("a")
-  expect held.read() is none
+  expect held.read("t") is none
   for contents in ["one", "two"] {
     held.write("a", contents)
     expect io.read_text("a") == contents
@@ -16,8 +16,15 @@ test "a file stays held as it's rewritten, and its neighbors are free" {
   expect io.list_names(".") == ["a", "b"]
 
   _ = take held
-  expect hold("a").read() == copy "two".bytes
+  expect hold("a").read("t") == copy "two".bytes
 }
+
+test "a file that starts wrongly isn't read" {
+  io.save("a", "a letter")
+  expect hold("a").read(each("a save", "a letter and more")) == List<u8>()
+}
+
+expect hold("new/") fails io.Error { reason: :is_folder, .. }
 
 test "of two that find a file missing, only one creates it" {
   var first = hold("a"), second = hold("a")

@@ -43,7 +43,7 @@ fn main() -> u8 {
 
 fn play_and_save(options: Options, path: Path) -> u8 {
   var file = held_file.hold(path)
-  var saved = file.read().map(contents => save.decode(contents))
+  var saved = file.read(save.signature).map(contents => save.decode(contents))
   play(first_game(options, saved), game => {
     latest = game.to_save()
     if saved != latest {
