@@ -353,3 +353,33 @@ test "a bad can is refused before it's shown, and carried along until then" {
   _ = game.respond("m")
   expect game.to_save().shelf.can_at(place) == bad
 }
+
+// The model is a game for each reel, which is never left or saved.
+test "wandering between reels and sittings is like staying in each reel" {
+  set_time_limit(120s)
+  places = [
+    Place { seed: 7, district: :mews },
+    Place { seed: 7, district: :hotel_row },
+    Place { seed: 55, district: :mews },
+  ]
+
+  solutions = places.map(place => director.make_town(place.seed, place.district).solution)
+  var models = places.map(place => Game(place.seed, place.district))
+  var game = Game(7, :mews), rng = random.new(each(0..3))
+  for _ in 0..12 {
+    at = rng.below(places.size)
+    type_in(edit game, ["reel 1", "town {places[at].seed}", "reel {places[at].district.reel()}"])
+    home = "99u {command.spell(solutions[at])}"
+    for _ in 0..6 {
+      line = [home[..], home[..], "m", "u", "U", "restart", "hint", "replay"][rng.below(8)]
+      expect game.respond(line) == models[at].respond(line)
+    }
+
+    if rng.below(3) == 0 {
+      Save { last_shown, shelf } = save.decode(save.encode(game.to_save()))
+      game = Game.resume(shelf, last_shown)
+    }
+
+    expect present_reel(game) == present_reel(models[at])
+  }
+}

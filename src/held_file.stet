@@ -4,7 +4,7 @@
 // `io.save` would put an unlocked file in its place, so each new version is locked as a draft.
 import file_details
 import io
-import system { Disk, OpenFile, Overwrite }
+import system { Disk, FsError, OpenFile, Overwrite }
 import tasks
 import unix { FileInfo }
 
@@ -25,6 +25,9 @@ pub fn hold(path: Path) -> HeldFile {
 
   // Its holder may have just let go of this version, after writing a newer one.
   if not is_at(file, path) { fail io.error(path, :busy) }
+
+  // The last holder may have been stopped before its version's name reached the disk.
+  io.sync_parent(file_details.resolve_link(path))
   HeldFile { file }
 }
 
@@ -78,7 +81,9 @@ fn start_draft(folder: OpenFile, name: [u8], overwrite: Overwrite) -> OpenFile {
   loop {
     match Disk.draft(folder, name, overwrite, none) {
       :ok(handle) => return handle
-      :failed(:busy) if Clock.monotonic() < deadline => _ = tasks.sleep(1ms)
+      :failed(:busy) if Clock.monotonic() < deadline => if tasks.sleep(1ms) is not :woke {
+        fail FsError.canceled
+      }
       :failed(reason) => fail reason
     }
   }

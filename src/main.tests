@@ -1,6 +1,9 @@
 // These tests run the real main on a simulated machine.
 import crc
-import server/scenarios { becomes_true, read_file_bytes, run_command, start_command, write_file }
+import server/scenarios {
+  becomes_true, check_all_or_nothing, main_host, read_file_bytes, run_command, start_command,
+  write_file,
+}
 import ./command
 import ./director
 
@@ -177,5 +180,43 @@ test "of several sittings that start on one new file, just one plays" with scena
     expect sittings.count(sitting => sitting.exit_code() == 2 and sitting.stdout() == "") == 2
     expect_refusal("s", "another sitting is using it")
     expect run_command("--save neighbor --town 182").exit_code == 0
+  })
+}
+
+test "a kill during the finale loses nothing" with scenarios {
+  solution = director.make_town(7, :mews).solution
+  with_game(() => {
+    process = start_command("--save s --town 7", has_terminal: true)
+    process.type_text("{command.spell(solution)}\n")
+    expect becomes_true(1s, () => process.terminal_output().contains("is home"))
+    process.signal(:kill)
+    expect process.wait_for_exit(1s) is not none
+    shown = run_command("--save s", input: "replay\n").stdout
+    expect shown.contains("Route: {command.spell(solution)}\n")
+    expect shown.ends_with("is home, in {solution.size} moves.\n")
+  })
+}
+
+test "a failed write ends the sitting before its reply, and keeps the last save" with scenarios {
+  with_game(() => {
+    process = start_command("--save s --town 7")
+    expect becomes_true(1s, () => process.stdout().contains("Move 0."))
+    (shown, saved) = (process.stdout(), read_file_bytes("s"))
+    main_host().edit_disk(disk => { disk.free_bytes = 0 })
+    process.type_text("m\n")
+    expect process.wait_for_exit(1s) == 2 and process.stderr().contains("parade: s: ")
+    expect process.stdout() == shown and read_file_bytes("s") == saved
+  })
+}
+
+test "a save is whole after a kill, a power cut or a disk fault at any point" with scenarios {
+  set_time_limit(120s)
+  is_new = each(true, false)
+  with_game(() => {
+    if not is_new {
+      expect run_command("--save s --town 55", input: "m\n").exit_code == 0
+    }
+
+    check_all_or_nothing("--save s --town 7")
   })
 }
