@@ -6,10 +6,13 @@ import ./shelf { Place }
 import ./town { Town }
 
 pub type Backlot { seed: Int, towns: Map<District, Town> }
+  claim every district, town in @towns { identical(town, director.make_town(@seed, district)) }
 
 pub fn Backlot.new() -> Backlot { Backlot { seed: 0, towns: Map() } }
 
 pub fn Backlot.town_at(edit self, place: Place) -> Town {
+  claim identical(result, director.make_town(place.seed, place.district))
+
   if place.seed != @seed { self = Backlot { seed: place.seed, towns: Map() } }
   if @towns.get(place.district) is some(town) { return town }
   town = director.make_town(place.seed, place.district)

@@ -1,5 +1,6 @@
 // The film of a game so far. It keeps a whole picture from before each move, so undo needs no
 // knowledge of the rules.
+import ./cutting { cut_of }
 import ./scene { Event, Move, Scene }
 import ./streets { Streets }
 
@@ -43,10 +44,33 @@ pub fn Film.new(take streets: Streets, take opening: Scene) -> Film {
   Film { streets, frames: [], now: opening }
 }
 
+pub spec fn Film.is_of(self, streets: Streets, opening: Scene, route: [Move]) -> Bool {
+  identical(@streets, streets)
+    and identical(@opening(), opening)
+    and @frames.size == route.size
+    and every i in 0..route.size { @frames[i].move == route[i] }
+}
+
 // Films a whole route. Returns none if the rules refuse any of it.
 pub fn film_of(streets: Streets, opening: Scene, route: [Move]) -> Film? {
+  claim if result is some(film) { film.is_of(streets, opening, route) }
+
+  // Any film comes back exactly, frame for frame, from its town and its route.
+  claim every original: Film {
+    if original.is_of(streets, opening, route) {
+      result is some(film) and identical(film, original)
+    }
+  }
+
   var film = Film(streets, opening)
-  for move in route {
+  for done, move in route {
+    invariant film.is_of(streets, opening, route[..done])
+    invariant every original: Film {
+      if original.is_of(streets, opening, route) {
+        identical(cut_of(film), cut_of(original).back_to(done))
+      }
+    }
+
     _ = film.play(move) catch _ { return none }
   }
 

@@ -13,7 +13,7 @@ import ./prompter { Prompter }
 import ./save { Save }
 import ./scene { Event, Move, Refusal }
 import ./screen { Standing }
-import ./shelf { Can, Place, Shelf, Unsound }
+import ./shelf { Can, Kept, Place, Shelf, Unsound }
 
 pub type Game {
   seed: Int,
@@ -51,6 +51,10 @@ pub spec fn Game.is_fresh(self) -> Bool {
 
 // Takes a film down from the shelf. It fails with Unsound.
 pub fn Game.resume(take shelf: Shelf, place: Place, take backlot: Backlot = Backlot()) -> Game {
+  claim if succeeds {
+    result.place() == place and result.has_resumed(old shelf) and identical(result.shelf, old shelf)
+  }
+
   Place { seed, district } = place
   town = backlot.town_at(place)
   can = shelf.can_at(place)
@@ -68,10 +72,26 @@ pub fn Game.resume(take shelf: Shelf, place: Place, take backlot: Backlot = Back
   }
 }
 
+// The game is in the town that its seed gives, with what the shelf had for this reel.
+pub spec fn Game.has_resumed(self, shelf: Shelf) -> Bool {
+  town = director.make_town(@seed, @district)
+  can = shelf.can_at(@place())
+  @film.is_of(town.streets, town.opening, can.route)
+    and @is_prompted == can.is_prompted
+    and @best == can.best
+}
+
 fn Game.place(self) -> Place { Place { seed: @seed, district: @district } }
+
+pub spec fn Game.kept_at(self, place: Place) -> Kept {
+  if place != @place() { return @shelf.kept_at(place) }
+  Kept { route: @film.frames.map(frame => frame.move), is_prompted: @is_prompted, best: @best }
+}
 
 // The shelf, with the present film put back on it.
 fn Game.packed(self) -> Shelf {
+  claim every place: Place { identical(result.kept_at(place), @kept_at(place)) }
+
   var shelf = copy @shelf
   shelf.cans[@place()] = Can {
     route: @film.route(),
@@ -83,17 +103,31 @@ fn Game.packed(self) -> Shelf {
   shelf
 }
 
-pub fn Game.to_save(self) -> Save { Save { last_shown: @place(), shelf: @packed() } }
+pub fn Game.to_save(self) -> Save {
+  claim result.last_shown == @place()
+  claim every place: Place { identical(result.shelf.kept_at(place), @kept_at(place)) }
 
-// Only `next`, `reel` and `town` lead to another town.
+  Save { last_shown: @place(), shelf: @packed() }
+}
+
+// Only `next`, `reel` and `town` lead to another town, and they find it as it was left.
 pub spec fn Game.is_where_asked(self, before: Game, typed: Command) -> Bool {
   reel = before.district.reel()
   match typed {
     :next if reel == District.all.size => identical(self, before)
-    :next => @seed == before.seed and @district.reel() == reel + 1
-    :reel(number) => @seed == before.seed and @district.reel() == number
-    :town(seed) => @seed == seed and @district == before.district
+    :next => @seed == before.seed and @district.reel() == reel + 1 and @has_resumed(before.packed())
+    :reel(number) =>
+      @seed == before.seed and @district.reel() == number and @has_resumed(before.packed())
+    :town(seed) => @seed == seed and @district == before.district and @has_resumed(before.packed())
     else => @seed == before.seed and @district == before.district
+  }
+}
+
+// Only moves, hints and restarts change what's kept of a reel, and only of the present one.
+pub spec fn Game.spares_other_reels(self, before: Game, typed: Command) -> Bool {
+  every place: Place {
+    identical(@kept_at(place), before.kept_at(place))
+      or (place == before.place() and typed is :orders(_) | :hint | :restart)
   }
 }
 
@@ -107,6 +141,7 @@ pub fn Game.respond(edit self, line: Str) -> Reply {
   claim if command.parse(line) fails _ { identical(self, old self) }
   claim if command.parse(line) returns typed { has_obeyed(old @film, typed, @film) }
   claim if succeeds and command.parse(line) returns typed { @is_where_asked(old self, typed) }
+  claim if command.parse(line) returns typed { @spares_other_reels(old self, typed) }
   claim if line == "u" { identical(cut_of(@film), was.before_last_move()) } by {
     // A line of one undo is just that undo.
     one_undo(was, old @film.streets, :undo)
@@ -143,6 +178,7 @@ fn Game.obey(edit self, typed: Command) -> Reply {
 
   claim has_obeyed(old @film, typed, @film)
   claim if succeeds { @is_where_asked(old self, typed) }
+  claim @spares_other_reels(old self, typed)
   claim if fails { typed is :next | :reel(_) | :town(_) | :scores }
 
   lines = match typed {
@@ -201,6 +237,8 @@ fn Game.go_on(edit self) -> List<Text> {
 }
 
 fn Game.go_to(edit self, seed: Int, district: District) -> List<Text> {
+  claim every place: Place { identical(@kept_at(place), (old self).kept_at(place)) }
+
   self = Game.resume(@packed(), Place { seed, district }, copy @backlot)
   @opening_titles()
 }

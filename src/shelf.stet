@@ -22,11 +22,24 @@ pub data Shelf { cans: Map<Place, Can> = Map() }
 
 pub fn Shelf.can_at(self, place: Place) -> Can { @cans.get(place) else Can {} }
 
+// The part of a can that's the player's own.
+pub spec data Kept { route: [Move], is_prompted: Bool, best: Finish? }
+
+pub spec fn Shelf.kept_at(self, place: Place) -> Kept {
+  can = @cans.get(place) else return Kept { route: [], is_prompted: false, best: none }
+  Kept { route: can.route, is_prompted: can.is_prompted, best: can.best }
+}
+
 // The can at this place holds something that couldn't have been played there.
 pub data Unsound { place: Place }
 
 // Returns none if the rules refuse the can's route, or if its best or its script doesn't get home.
 pub fn Can.develop(self, town: Town) -> Film? {
+  claim if result is some(film) { film.is_of(town.streets, town.opening, @route) }
+  claim if result is not none and @best is some(best) {
+    finishes(town.streets, town.opening, best.route)
+  }
+
   Town { streets, opening, .. } = town
   if @best is some(best) and not finishes(streets, opening, best.route) { return none }
   if @rewrite is some(Rewrite { script, borrowed }) {
