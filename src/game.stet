@@ -7,7 +7,7 @@ import ./director
 import ./district { District }
 import ./film { Film, Frame, film_of }
 import ./finale { Slide, finale }
-import ./finish { Finish }
+import ./finish { Finish, is_same_or_better }
 import ./grid { Direction }
 import ./prompter { Prompter }
 import ./save { Save }
@@ -131,6 +131,36 @@ pub spec fn Game.spares_other_reels(self, before: Game, typed: Command) -> Bool 
   }
 }
 
+// No reel's best gets worse, and a new one is the present film's route, which has got home.
+pub spec fn Game.keeps_bests(self, before: Game) -> Bool {
+  every place: Place {
+    (was, now) = (before.kept_at(place), @kept_at(place))
+    now.best == was.best
+      or (is_same_or_better(now.best, was.best)
+        and place == @place()
+        and @film.is_finished()
+        and now.best is some(best)
+        and best.route == now.route
+        and best.is_prompted == @is_prompted)
+  }
+}
+
+// The best is at least as good as the present film.
+pub spec fn Game.has_counted_finish(self) -> Bool {
+  best = @best else return false
+  best.route.size < @film.frames.size
+    or (best.route.size == @film.frames.size and (@is_prompted or not best.is_prompted))
+}
+
+pub spec fn Game.has_noted_hints(self, before: Game, typed: Command) -> Bool {
+  match typed {
+    :hint => @is_prompted == (before.is_prompted or not before.film.is_finished())
+    :restart => not @is_prompted
+    :next | :reel(_) | :town(_) => true
+    else => @is_prompted == before.is_prompted
+  }
+}
+
 pub fn Game.opening_titles(self) -> List<Text> {
   screen.reel_card(@seed, @district) + screen.legend(@district) + screen.view(@film)
 }
@@ -142,6 +172,8 @@ pub fn Game.respond(edit self, line: Str) -> Reply {
   claim if command.parse(line) returns typed { has_obeyed(old @film, typed, @film) }
   claim if succeeds and command.parse(line) returns typed { @is_where_asked(old self, typed) }
   claim if command.parse(line) returns typed { @spares_other_reels(old self, typed) }
+  claim if command.parse(line) returns typed { @has_noted_hints(old self, typed) }
+  claim @keeps_bests(old self)
   claim if line == "u" { identical(cut_of(@film), was.before_last_move()) } by {
     // A line of one undo is just that undo.
     one_undo(was, old @film.streets, :undo)
@@ -156,7 +188,7 @@ pub fn Game.respond(edit self, line: Str) -> Reply {
 
   // Unless it's a replay, the finale is of this film, and comes when the parade gets home.
   claim if succeeds and not result.finale.is_empty() and not (command.parse(line) returns :replay) {
-    @film.is_finished() and result.finale == finale(@film, @district)
+    @film.is_finished() and result.finale == finale(@film, @district) and @has_counted_finish()
   }
 
   // A parade that's already home can get there again on a line that starts by undoing.
@@ -179,6 +211,8 @@ fn Game.obey(edit self, typed: Command) -> Reply {
   claim has_obeyed(old @film, typed, @film)
   claim if succeeds { @is_where_asked(old self, typed) }
   claim @spares_other_reels(old self, typed)
+  claim @has_noted_hints(old self, typed)
+  claim @keeps_bests(old self)
   claim if fails { typed is :next | :reel(_) | :town(_) | :scores }
 
   lines = match typed {
@@ -220,6 +254,12 @@ fn Game.standings(edit self) -> List<Standing> {
 }
 
 fn Game.replay(self) -> Reply {
+  claim result.finale.is_empty() == (@best is none)
+  claim if @best is some(best) {
+    film_of(@film.streets, @film.opening(), best.route) is some(film)
+      and result.finale == finale(film, @district)
+  }
+
   best = @best else return Reply { lines: ["This reel has no finish to replay yet."] }
   film = film_of(@film.streets, @film.scene_after(0), best.route) else panic("a best gets home")
   Reply {
@@ -250,6 +290,7 @@ fn Game.carry_out(edit self, orders: [Order]) -> Reply {
   spec has_no_stride = orders.all(order => order is not :stride(_))
   claim if has_no_stride { identical(cut_of(@film), due) }
   claim is_same_town(@film, old @film)
+  claim @keeps_bests(old self)
 
   var lines = List<Text>()
   for done, order in orders {
