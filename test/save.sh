@@ -1,0 +1,32 @@
+#!/bin/sh
+set -e
+# Tries the built program's saves, $PROGRAM --save, on a real disk.
+
+# A film of 99,000 moves cranks all the way back in a later sitting.
+"$PROGRAM" --town 1 --reel 6 < /dev/null | tail -n 14 > opening
+seq 1000 | sed 's/.*/99m/' | tr '\n' ' ' | "$PROGRAM" --save long --town 1 --reel 6 > /dev/null
+seq 1000 | sed 's/.*/99u/' | tr '\n' ' ' | "$PROGRAM" --save long > shown
+grep -q '^Move 99000\.' shown
+tail -n 14 shown | cmp - opening
+
+# Sittings race for a new file. Each is either refused at once, or has all its moves saved.
+seq 20 | sed 's/.*/m/' > typed
+for round in $(seq 10); do
+  for town in 1 2 3 4; do
+    { echo town 0; cat typed; } | "$PROGRAM" --save "race$round" --town $town > shown$town 2> /dev/null &
+  done
+  wait
+  played=$(grep -l REEL shown? | wc -l)
+  [ "$played" -gt 0 ]
+  "$PROGRAM" --save "race$round" < /dev/null | tail -n 1 | grep -q "^Move $((20 * played))\."
+done
+
+# What isn't a file is refused, without waiting or reading it all.
+mkfifo pipe
+for file in pipe . /dev/zero; do
+  code=0
+  "$PROGRAM" --save $file < /dev/null > shown 2> error || code=$?
+  [ $code = 2 ]
+  [ ! -s shown ]
+  grep -qF "parade: $file: " error
+done
