@@ -44,7 +44,7 @@ None.
   earliest. A `hint` anywhere but at home marks the film as prompted until its next `restart`.
 - A count of moves has commas, as in `1,200 moves`. A position has none, as in `at move 1200`.
 - Only `--save FILE` writes anything, and FILE is up to date before anything is printed. If it's
-  unreadable, empty, damaged, not a save or in use, or a write fails, the sitting ends with 2.
+  unreadable, read-only, empty, damaged, not a save or in use, or a write fails, the game exits with 2.
 - A saved reel is checked against the rules when it's visited, or listed by `scores`. Until then,
   a bad one is carried along as it is, and the other reels can be played.
 - If FILE is a link, the file that it leads to is the save. If FILE is removed or replaced during a
