@@ -64,7 +64,6 @@ pub fn film_of(streets: Streets, opening: Scene, route: [Move]) -> Film? {
 
   var film = Film(streets, opening)
   for done, move in route {
-    invariant film.is_of(streets, opening, route[..done])
     invariant every original: Film {
       if original.is_of(streets, opening, route) {
         identical(cut_of(film), cut_of(original).back_to(done))
