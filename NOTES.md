@@ -1,7 +1,10 @@
 # Notes
 
 ## Open questions
-None.
+- Should `save` ever throw away an earlier `parade.sav`'s films or bests? It's meant to take the
+  place of "any earlier save", but rules 7 and 8 say that they're never lost. For now the rules win:
+  `save` refuses just those saves, and the player can move the file aside and try again. It could
+  instead merge the two, but would have to drop one film wherever both have played the same reel.
 
 ## Rules that must always hold
 1. I can about-face exactly when my letters read the same both ways, real word or not, and there
@@ -16,6 +19,8 @@ None.
    to its first frame. Nothing that I do in one reel changes another.
 8. A best is a route that really got me home. It's never lost, and never gets worse.
 9. My save is never left half written, and a file that's refused is never changed.
+10. Once the game has said `Saved`, I can quit or kill it at any moment, and resume where I was.
+11. Typing `save` never moves the parade, and never ends my sitting.
 
 ## Other rules that a player would notice
 - A town is finished when the leader is back on the site with every piece.
@@ -43,8 +48,15 @@ None.
 - Each arrival home is a finish. The best has the fewest moves, then is unprompted, then is the
   earliest. A `hint` anywhere but at home marks the film as prompted until its next `restart`.
 - A count of moves has commas, as in `1,200 moves`. A position has none, as in `at move 1200`.
-- Only `--save FILE` writes anything, and FILE is up to date before anything is printed. If it's
-  unreadable, read-only, empty, damaged, not a save or in use, or a write fails, the game exits with 2.
+- Only `--save FILE` and `save` read or write anything, and FILE is up to date before anything is
+  printed. If it's unreadable, read-only, empty, damaged, not a save or in use, or a write fails,
+  the game exits with 2. `save` gives the same reason instead, and play goes on unsaved. Once it has
+  said `Saved`, `parade.sav` is FILE, so a later write that fails does end the sitting.
+- `save` replaces an earlier save only if nothing is lost: in each of its reels, this sitting's film
+  starts with all of its moves, and this sitting has the same best or one that beats it. A tie by
+  another route doesn't count. A prompted mark and the prompter's route are no loss, as in `restart`.
+- A `save` that fails at the last step may leave its whole file in place. That sitting's next `save`
+  may replace it, whatever has been undone since.
 - A saved reel is checked against the rules when it's visited, or listed by `scores`. Until then,
   a bad one is carried along as it is, and the other reels can be played.
 - If FILE is a link, the file that it leads to is the save. If FILE is removed or replaced during a
