@@ -5,10 +5,10 @@ import tasks
 import ./district { District, Reel }
 import ./finale { Slide }
 import ./game { Game }
-import ./held_file
-import ./save { Flaw, Save }
+import ./save { Save }
+import ./save_file { SaveFile }
 import ./screen
-import ./shelf { Place, Unsound }
+import ./shelf { Place }
 
 // Lead a parade of lettered marchers through a town of dead ends.
 data Options {
@@ -26,31 +26,11 @@ const short_seeds = 10_000
 
 fn main() -> u8 {
   options = cli.read<Options>("parade") catch e { return cli.report(e) }
-  file = options.save else return play(first_game(options, none), _ => {})
-  play_and_save(options, file.path()) catch e {
-    problem = match e {
-      Flaw(:not_a_save) => "this isn't a save"
-      Flaw(:damaged) => "this save is damaged"
-      Unsound(Unsound { place }) => "reel {place.district.reel()} of town {place.seed} is damaged"
-      io.Error(io.Error { reason: :busy | :exists, .. }) => "another sitting is using it"
-      io.Error(error) => "{error.reason}"
-    }
-
-    io.print_error("parade: {file.text()}: {problem}")
+  save_file.explaining(() => play(options)) catch problem {
+    file = options.save else panic("only a save can fail")
+    io.print_error("parade: {file.text()}: {problem.reason}")
     2
   }
-}
-
-fn play_and_save(options: Options, path: Path) -> u8 {
-  var file = held_file.hold(path)
-  var saved = file.read(save.signature).map(contents => save.decode(contents))
-  play(first_game(options, saved), game => {
-    latest = game.to_save()
-    if saved != latest {
-      file.write(path, save.encode(latest))
-      saved = latest
-    }
-  })
 }
 
 fn first_game(options: Options, saved: Save?) -> Game {
@@ -61,16 +41,18 @@ fn first_game(options: Options, saved: Save?) -> Game {
   Game.resume(shelf, Place { seed: options.town else last_shown.seed, district })
 }
 
-// Nothing is shown until `keep` has had the game that it comes from.
-fn play<E>(take game: Game, keep: fn(Game) fails E) -> u8 {
-  keep(game)
+// Nothing is shown until the game that it comes from has been kept.
+fn play(options: Options) -> u8 {
+  var file = options.save.map(named => save_file.open(named.path()))
+  var game = first_game(options, file?.saved)
+  keep(edit file, game)
   print(screen.title() + game.opening_titles())
 
   var input = io.stdin()
   loop {
     line = input.read_line() catch e { return io.report(2, "parade: {e}") }
     reply = game.respond((line else break).utf8_lossy())
-    keep(game)
+    keep(edit file, game)
     print(reply.lines)
     project(reply.finale)
     print(reply.epilogue)
@@ -78,6 +60,10 @@ fn play<E>(take game: Game, keep: fn(Game) fails E) -> u8 {
   }
 
   0
+}
+
+fn keep(edit file: SaveFile?, game: Game) {
+  if edit file is some(open) { open.keep(game.to_save()) }
 }
 
 fn print(lines: [Text]) {

@@ -1,0 +1,38 @@
+// The file that a sitting is saved in.
+import io
+import ./held_file { HeldFile }
+import ./save { Flaw, Save }
+import ./shelf { Unsound }
+
+// `saved` is what the file holds, or none until a missing file has been created.
+pub type SaveFile { path: Path, file: HeldFile, pub readonly saved: Save? }
+
+pub fn open(path: Path) -> SaveFile {
+  file = held_file.hold(path)
+  saved = file.read(save.signature).map(contents => save.decode(contents))
+  SaveFile { path, file, saved }
+}
+
+pub fn SaveFile.keep(edit self, take latest: Save) {
+  if @saved == latest { return }
+  @file.write(@path, save.encode(latest))
+  @saved = latest
+}
+
+// What's wrong with a save, in a player's words.
+pub data Problem { reason: Text }
+
+// Does the work, and fails with a Problem if it does.
+pub fn explaining<R>(work: fn() -> R fails Flaw | Unsound | io.Error) -> R {
+  work() catch e {
+    reason = match e {
+      Flaw(:not_a_save) => "this isn't a save"
+      Flaw(:damaged) => "this save is damaged"
+      Unsound(Unsound { place }) => "reel {place.district.reel()} of town {place.seed} is damaged"
+      io.Error(io.Error { reason: :busy | :exists, .. }) => "another sitting is using it"
+      io.Error(error) => "{error.reason}"
+    }
+
+    fail Problem { reason }
+  }
+}
