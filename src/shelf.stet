@@ -2,7 +2,7 @@
 // away as just its moves, and is made again by playing them.
 import ./district { District }
 import ./film { Film, film_of }
-import ./finish { Finish }
+import ./finish { Finish, is_same_or_better }
 import ./prompter { Rewrite }
 import ./scene { Move }
 import ./town { Town, finishes }
@@ -28,6 +28,26 @@ pub spec data Kept { route: [Move], is_prompted: Bool, best: Finish? }
 pub spec fn Shelf.kept_at(self, place: Place) -> Kept {
   can = @cans.get(place) else return Kept { route: [], is_prompted: false, best: none }
   Kept { route: can.route, is_prompted: can.is_prompted, best: can.best }
+}
+
+// Whether this shelf can take the earlier one's place, with no film or best lost.
+pub fn Shelf.covers(self, earlier: Shelf) -> Bool {
+  claim result == every place: Place { @kept_at(place).loses_nothing_of(earlier.kept_at(place)) }
+
+  earlier.cans.all((place, can) => @can_at(place).covers(can))
+}
+
+fn Can.covers(self, earlier: Can) -> Bool {
+  if @route.first_items(earlier.route.size) != earlier.route { return false }
+  old_best = earlier.best else return true
+  @best is some(best) and (best == old_best or best.beats(old_best))
+}
+
+// Undo can still reach the film that there was, and the best is no worse.
+pub spec fn Kept.loses_nothing_of(self, was: Kept) -> Bool {
+  was.route.size <= @route.size
+    and (every i in 0..was.route.size { @route[i] == was.route[i] })
+    and is_same_or_better(@best, was.best)
 }
 
 // The can at this place holds something that couldn't have been played there.
