@@ -17,6 +17,7 @@ pub type Command =
   | hint
   | scores
   | replay
+  | save
   | restart
   | next
   | reel(Reel)
@@ -42,6 +43,7 @@ pub fn parse(line: Str) -> Command {
     ["hint"] | ["h"] => :hint
     ["scores"] => :scores
     ["replay"] => :replay
+    ["save"] => :save
     ["restart"] => :restart
     ["next"] => :next
     ["quit"] | ["q"] | ["exit"] => :quit

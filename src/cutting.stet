@@ -62,7 +62,7 @@ pub spec fn is_same_town(a: Film, b: Film) -> Bool {
 // Game.is_where_asked covers going to another reel or town.
 pub spec fn has_obeyed(before: Film, typed: Command, after: Film) -> Bool {
   match typed {
-    :look | :help | :hint | :scores | :replay | :quit => identical(after, before)
+    :look | :help | :hint | :scores | :replay | :save | :quit => identical(after, before)
     :restart => is_same_town(after, before) and after.frames.is_empty()
     :orders(orders) => is_same_town(after, before)
       and (orders.any(order => order is :stride(_))

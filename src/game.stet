@@ -31,6 +31,7 @@ pub data Reply {
   lines: List<Text>,
   finale: List<Slide> = [],
   epilogue: List<Text> = [],
+  wants_save: Bool = false,  // Saving, and saying how it went, are left to the caller.
   is_over: Bool = false,
 }
 
@@ -204,7 +205,7 @@ pub fn Game.respond(edit self, line: Str) -> Reply {
 
 fn Game.obey(edit self, typed: Command) -> Reply {
   // Nothing moves unless the player moves it.
-  claim if typed is :look | :help | :hint | :scores | :replay | :quit {
+  claim if typed is :look | :help | :hint | :scores | :replay | :save | :quit {
     identical(@film, old @film)
   }
 
@@ -226,6 +227,7 @@ fn Game.obey(edit self, typed: Command) -> Reply {
     }
     :scores => screen.scores(@seed, @standings())
     :replay => return @replay()
+    :save => return Reply { lines: [], wants_save: true }
     :restart => {
       while @film.undo() is not none {}
       @is_prompted = false

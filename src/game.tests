@@ -105,6 +105,14 @@ test "nothing moves for a line that isn't a move" {
   expect game == before
 }
 
+test "save changes nothing, and is left to the caller" {
+  var game = game_in("NOON", "#&4321$#")
+  _ = game.respond(each("e", "e f 2w"))
+  before = copy game
+  expect game.respond("save") == Reply { lines: [], wants_save: true }
+  expect game == before
+}
+
 test "restart cranks the whole reel back" {
   var game = crooked_town()
   _ = game.respond("EE e")
@@ -129,7 +137,10 @@ test "a reel starts afresh on its first visit, but there's nothing after the las
 
 test "any line at all gets an answer" (lines: List<Text>) {
   var game = crooked_town()
-  for line in lines { expect not game.respond(line).lines.is_empty() }
+  for line in lines {
+    reply = game.respond(line)
+    expect not reply.lines.is_empty() or reply == Reply { lines: [], wants_save: true }
+  }
 }
 
 test "the finale replays the route that stands, two moves to a picture" {

@@ -24,11 +24,13 @@ Options is cli.Cli {
 // A town that's left to chance gets a number that's easy to pass on.
 const short_seeds = 10_000
 
+// Where a typed `save` puts the sitting.
+const default_save = "parade.sav"
+
 fn main() -> u8 {
   options = cli.read<Options>("parade") catch e { return cli.report(e) }
   save_file.explaining(() => play(options)) catch problem {
-    file = options.save else panic("only a save can fail")
-    io.print_error("parade: {file.text()}: {problem.reason}")
+    io.print_error("parade: {options.save?.text() else default_save}: {problem.reason}")
     2
   }
 }
@@ -53,6 +55,7 @@ fn play(options: Options) -> u8 {
     line = input.read_line() catch e { return io.report(2, "parade: {e}") }
     reply = game.respond((line else break).utf8_lossy())
     keep(edit file, game)
+    if reply.wants_save { Console.print(start_saving(edit file, game)) }
     print(reply.lines)
     project(reply.finale)
     print(reply.epilogue)
@@ -64,6 +67,16 @@ fn play(options: Options) -> u8 {
 
 fn keep(edit file: SaveFile?, game: Game) {
   if edit file is some(open) { open.keep(game.to_save()) }
+}
+
+// Returns the line that says how it went. It can't fail, since that would end the sitting.
+fn start_saving(edit file: SaveFile?, game: Game) -> Text fails nothing {
+  if file is not none { return "This sitting is already being saved." }
+  file = save_file.explaining(() => save_file.take_over(default_save, game.to_save())) catch e {
+    return "Not saved in {default_save}: {e.reason}"
+  }
+
+  "Saved. To resume, start with --save {default_save}"
 }
 
 fn print(lines: [Text]) {

@@ -63,7 +63,7 @@ test "on a terminal, the finale takes its time" with scenarios {
 
 // The owner's transcripts are up to 120 KB each, so all but their last lines are given as a CRC-32.
 fn expect_sitting(arguments: Str, typed: [Str], last_line: Str, checksum: u32) {
-  played = run_command(arguments, input: "{typed.join("\n")}\n")
+  played = run_command(arguments, input: typed.map(line => "{line}\n").join(""))
   expect played.exit_code == 0 and played.stderr == ""
   expect played.stdout.lines().last() == last_line
   expect crc.crc32(0, played.stdout) == checksum
@@ -218,5 +218,133 @@ test "a save is whole after a kill, a power cut or a disk fault at any point" wi
     }
 
     check_all_or_nothing("--save s --town 7")
+  })
+}
+
+const letter = "Bring the tuba on Sunday.\n"
+
+test "the owner's sitting that's saved halfway, ignored by the next, and then resumed"
+    with scenarios {
+  with_game(() => {
+    expect_sitting(
+      "--town 182",
+      [
+        "w 2s 10e 2n 2e 2n f 4s f 2w 2s 2w 2n 3w",
+        "town 1927",
+        "4e",
+        "town 182",
+        "next",
+        "s 4w",
+        "save",
+        "3n f",
+        "quit",
+      ],
+      last_line: "╚═*══════════════════════════════════════════════════*═╝",
+      checksum: 0x786dadb2,
+    )
+    expect_sitting(
+      "--town 182",
+      ["scores", "w"],
+      last_line: "Move 1. NOON can about-face. 2 pieces to find. Ways on: n s w",
+      checksum: 0xf46079b9,
+    )
+    expect_sitting(
+      "--save parade.sav",
+      ["scores", "save", "5u", "town 1927", "reel 1"],
+      last_line: "Move 4. NOON can about-face. 2 pieces to find. Ways on: n e s",
+      checksum: 0x2bd44a9b,
+    )
+  })
+}
+
+test "the owner's sitting that's saved in place of an earlier save" with scenarios {
+  with_game(() => {
+    expect_sitting(
+      "--town 7 --save parade.sav",
+      [],
+      last_line: "Move 0. NOON can about-face. 2 pieces to find. Ways on: e",
+      checksum: 0x2c99c00f,
+    )
+    expect_sitting(
+      "--town 182",
+      ["w 2s", "SAVE", "save", "3e"],
+      last_line: "Move 6. ONON can't about-face. 2 pieces to find. Ways on: e",
+      checksum: 0x307e73fd,
+    )
+    expect_sitting(
+      "--save parade.sav",
+      ["scores", "9u"],
+      last_line: "Move 0. NOON can about-face. 2 pieces to find. Ways on: w",
+      checksum: 0xcb9d8402,
+    )
+  })
+}
+
+test "the owner's sittings beside a parade.sav that isn't a save" with scenarios {
+  with_game(() => {
+    write_file("parade.sav", letter)
+    expect_sitting(
+      "--town 182",
+      ["w", "save", "2s", "save now", "e save", "save", "look"],
+      last_line: "Move 3. ONON can't about-face. 2 pieces to find. Ways on: e",
+      checksum: 0xa0f1e1a1,
+    )
+    expect_sitting(
+      "--town 182 --save other.sav",
+      ["w", "save", "2s"],
+      last_line: "Move 3. ONON can't about-face. 2 pieces to find. Ways on: e",
+      checksum: 0xe5867103,
+    )
+    expect read_file_bytes("parade.sav") == copy letter.bytes
+  })
+}
+
+const said_saved = "Saved. To resume, start with --save parade.sav"
+const would_lose = "it has films or bests that would be lost, so move it aside first"
+const way_home = "w 2s 10e 2n 2e 2n f 4s f 2w 2s 2w 2n 3w"
+
+// The sitting goes on as if `save` hadn't been typed, and the file is left as it is.
+fn expect_not_saved(typed: Str, reason: Str) {
+  before = read_file_bytes("parade.sav")
+  start = run_command("--town 182", input: "{typed}\n").stdout
+  rest = run_command("--town 182", input: "{typed}\nm\n").stdout[start.size..]
+  played = run_command("--town 182", input: "{typed}\nsave\nm\n")
+  expect played.exit_code == 0 and played.stderr == ""
+  expect played.stdout == "{start}Not saved in parade.sav: {reason}\n{rest}"
+  expect read_file_bytes("parade.sav") == before
+}
+
+test "save refuses what --save would, in the same words" with scenarios {
+  with_game(() => {
+    write_file("parade.sav", "")
+    expect_not_saved("w", "this isn't a save")
+    write_file("parade.sav", save_with_a_bad_route()[..50])
+    expect_not_saved("w", "this save is damaged")
+    write_file("parade.sav", save_with_a_bad_route())
+    expect_not_saved("w", "reel 1 of town 182 is damaged")
+  })
+}
+
+test "save doesn't lose an earlier save's film or best" with scenarios {
+  (earlier, typed) = each(
+    ("next\ns", "w"),
+    ("w 2s", "w"),
+    ("{way_home}\nrestart", "w"),
+    ("{way_home}\nrestart", "hint\n{way_home}"),
+  )
+
+  with_game(() => {
+    expect run_command("--save parade.sav --town 182", input: "{earlier}\n").exit_code == 0
+    expect_not_saved(typed, would_lose)
+  })
+}
+
+test "save replaces an earlier save whose film and best it has bettered" with scenarios {
+  with_game(() => {
+    _ = run_command("--save parade.sav --town 182", input: "hint\n{way_home}\n9u\n")
+    expect run_command("--town 182", input: "{way_home}\nsave\n").stdout.lines().last()
+      == said_saved
+    shown = run_command("--save parade.sav", input: "scores\n").stdout
+    expect shown.contains("Reel 1: best 36 moves; home\n")
   })
 }

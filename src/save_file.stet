@@ -1,5 +1,6 @@
 // The file that a sitting is saved in.
 import io
+import ./game { Game }
 import ./held_file { HeldFile }
 import ./save { Flaw, Save }
 import ./shelf { Unsound }
@@ -7,10 +8,25 @@ import ./shelf { Unsound }
 // `saved` is what the file holds, or none until a missing file has been created.
 pub type SaveFile { path: Path, file: HeldFile, pub readonly saved: Save? }
 
+// The earlier save has a film or a best that the sitting lacks.
+pub data WouldLose {}
+
 pub fn open(path: Path) -> SaveFile {
   file = held_file.hold(path)
   saved = file.read(save.signature).map(contents => save.decode(contents))
   SaveFile { path, file, saved }
+}
+
+// Starts saving a sitting that's under way, in place of any earlier save that it covers.
+pub fn take_over(path: Path, take latest: Save) -> SaveFile {
+  var file = open(path)
+  if file.saved is some(earlier) {
+    _ = Game.resume(earlier.shelf, earlier.last_shown)  // It fails if --save would refuse the reel.
+    if not latest.shelf.covers(earlier.shelf) { fail WouldLose {} }
+  }
+
+  file.keep(latest)
+  file
 }
 
 pub fn SaveFile.keep(edit self, take latest: Save) {
@@ -23,12 +39,13 @@ pub fn SaveFile.keep(edit self, take latest: Save) {
 pub data Problem { reason: Text }
 
 // Does the work, and fails with a Problem if it does.
-pub fn explaining<R>(work: fn() -> R fails Flaw | Unsound | io.Error) -> R {
+pub fn explaining<R>(work: fn() -> R fails Flaw | Unsound | WouldLose | io.Error) -> R {
   work() catch e {
     reason = match e {
       Flaw(:not_a_save) => "this isn't a save"
       Flaw(:damaged) => "this save is damaged"
       Unsound(Unsound { place }) => "reel {place.district.reel()} of town {place.seed} is damaged"
+      WouldLose(_) => "it has films or bests that would be lost, so move it aside first"
       io.Error(io.Error { reason: :busy | :exists, .. }) => "another sitting is using it"
       io.Error(error) => "{error.reason}"
     }

@@ -53,6 +53,7 @@ pub fn help() -> List<Text> {
     "  look      show the map and its key",
     "  scores    list your best finishes in this town",
     "  replay    watch this reel's best finish again, and see its route",
+    "  save      keep this sitting in parade.sav, from now on",
     "  restart   crank this reel back to its start",
     "  next      go on to the next reel",
     "  reel 3    go to any reel, from 1 to {District.all.size}",
@@ -60,7 +61,7 @@ pub fn help() -> List<Text> {
     "  quit      go home",
     "Every reel of every town keeps its film as you left it, and your best finish.",
     "A finish is prompted if you've had a hint since that reel's last restart.",
-    "Start the game with --save FILE to keep all that between sittings.",
+    "Type save, or start with --save FILE, to keep all that between sittings.",
   ]
 }
 
