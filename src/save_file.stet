@@ -1,5 +1,6 @@
 // The file that a sitting is saved in.
 import io
+import tasks
 import ./game { Game }
 import ./held_file { HeldFile }
 import ./save { Flaw, Save }
@@ -13,7 +14,14 @@ pub data WouldLose {}
 
 pub fn open(path: Path) -> SaveFile {
   file = held_file.hold(path)
-  saved = file.read(save.signature).map(contents => save.decode(contents))
+
+  // A file that starts like a save may still not fit in memory, and that mustn't end a sitting.
+  saved = tasks.isolated(
+    () => file.read(save.signature).map(contents => save.decode(contents))
+  ) catch tasks.StopReport(stop) {
+    fail io.error(path, if stop.reason is :memory { :too_large } else { :other })
+  }
+
   SaveFile { path, file, saved }
 }
 

@@ -30,3 +30,11 @@ for file in pipe . /dev/zero; do
   [ ! -s shown ]
   grep -qF "parade: $file: " error
 done
+
+# A parade.sav that starts like a save, but won't fit in memory, doesn't end the sitting.
+"$PROGRAM" --save parade.sav < /dev/null > /dev/null
+truncate -s 1G parade.sav
+printf 'save\nm\n' | STET_MEMORY=200M "$PROGRAM" --town 1 > shown
+grep -qx "Not saved in parade.sav: it's too large" shown
+grep -q '^Move 1\.' shown
+rm parade.sav
