@@ -50,12 +50,12 @@ fn play(options: Options) -> u8 {
   keep(edit file, game)
   print(screen.title() + game.opening_titles())
 
-  var input = io.stdin()
+  var input = io.stdin(), tried = List<Save>()
   loop {
     line = input.read_line() catch e { return io.report(2, "parade: {e}") }
     reply = game.respond((line else break).utf8_lossy())
     keep(edit file, game)
-    if reply.wants_save { Console.print(start_saving(edit file, game)) }
+    if reply.wants_save { Console.print(start_saving(edit file, game, edit tried)) }
     print(reply.lines)
     project(reply.finale)
     print(reply.epilogue)
@@ -70,9 +70,11 @@ fn keep(edit file: SaveFile?, game: Game) {
 }
 
 // Returns the line that says how it went. It can't fail, since that would end the sitting.
-fn start_saving(edit file: SaveFile?, game: Game) -> Text fails nothing {
+fn start_saving(edit file: SaveFile?, game: Game, edit tried: List<Save>) -> Text fails nothing {
   if file is not none { return "This sitting is already being saved." }
-  file = save_file.explaining(() => save_file.take_over(default_save, game.to_save())) catch e {
+
+  latest = game.to_save()
+  file = save_file.explaining(() => save_file.take_over(default_save, latest, edit tried)) catch e {
     return "Not saved in {default_save}: {e.reason}"
   }
 

@@ -348,3 +348,46 @@ test "save replaces an earlier save whose film and best it has bettered" with sc
     expect shown.contains("Reel 1: best 36 moves; home\n")
   })
 }
+
+// Types a line, and returns all that's printed in reply.
+fn ask(sitting: scenarios.HostProcess, line: Str) -> Text {
+  _ = tasks.sleep(1m)
+  shown = sitting.stdout().size
+  sitting.type_text("{line}\n")
+  _ = tasks.sleep(1m)
+  sitting.stdout()[shown..]
+}
+
+fn resumed_at(moves: Int) -> Bool {
+  run_command("--save parade.sav").stdout.contains("\nMove {moves}. ")
+}
+
+test "after a disk fault at any point in save, play goes on, and save works later" with scenarios {
+  (has_earlier, changes) = (each(false, true), each(0..=9))
+  with_game(() => {
+    if has_earlier {
+      _ = run_command("--save parade.sav --town 182", input: "w\n")
+    }
+
+    sitting = start_command("--town 182")
+    _ = ask(sitting, "w 2s")
+    main_host().edit_disk(disk => { disk.failing_changes = [changes] })
+    answer = ask(sitting, "save")
+    was_hit = main_host().edit_disk(disk => replace(edit disk.failing_changes, []).is_empty())
+    if changes is 0 | 9 { expect was_hit == (changes == 0) }  // The range covers all of it.
+
+    // A write goes on if all that fails is copying the earlier file's permissions.
+    has_failed = was_hit and not (has_earlier and changes == 2)
+    if has_failed {
+      expect answer.starts_with("Not saved in parade.sav: ") and answer.lines().size == 1
+      left = read_file_bytes("parade.sav")
+      expect ask(sitting, "u").contains("\nMove 2. ") and read_file_bytes("parade.sav") == left
+      expect ask(sitting, "save") == "{said_saved}\n"
+    } else {
+      expect answer == "{said_saved}\n"
+    }
+
+    main_host().power_loss()
+    expect resumed_at(if has_failed { 2 } else { 3 })
+  })
+}

@@ -26,13 +26,15 @@ pub fn open(path: Path) -> SaveFile {
 }
 
 // Starts saving a sitting that's under way, in place of any earlier save that it covers.
-pub fn take_over(path: Path, take latest: Save) -> SaveFile {
+// A write that fails may still have left its file, so `tried` lists this sitting's own attempts.
+pub fn take_over(path: Path, take latest: Save, edit tried: List<Save>) -> SaveFile {
   var file = open(path)
-  if file.saved is some(earlier) {
+  if file.saved is some(earlier) and not tried.has(earlier) {
     _ = Game.resume(earlier.shelf, earlier.last_shown)  // It fails if --save would refuse the reel.
     if not latest.shelf.covers(earlier.shelf) { fail WouldLose {} }
   }
 
+  tried.push_unique(latest)
   file.keep(latest)
   file
 }
