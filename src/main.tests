@@ -316,6 +316,11 @@ fn expect_not_saved(typed: Str, reason: Str) {
 
 test "save refuses what --save would, in the same words" with scenarios {
   with_game(() => {
+    _ = run_command("--save parade.sav --town 7")
+    main_host().edit_disk(disk => { disk.denied = ["parade.sav"] })
+    expect_refusal("parade.sav", "access is denied")
+    expect_not_saved("w", "access is denied")
+    main_host().edit_disk(disk => { disk.denied = [] })
     write_file("parade.sav", "")
     expect_not_saved("w", "this isn't a save")
     write_file("parade.sav", save_with_a_bad_route()[..50])
@@ -389,5 +394,81 @@ test "after a disk fault at any point in save, play goes on, and save works late
 
     main_host().power_loss()
     expect resumed_at(if has_failed { 2 } else { 3 })
+  })
+}
+
+test "whatever stops the game, a sitting that said Saved resumes where it was" with scenarios {
+  set_time_limit(120s)
+  has_earlier = each(false, true)
+  with_game(() => {
+    if has_earlier {
+      _ = run_command("--save parade.sav --town 182", input: "w\n")
+    }
+
+    shown = simulate(() => {
+      sitting = start_command("--town 182")
+      _ = ask(sitting, "w s\nsave")
+      _ = ask(sitting, "s")
+      sitting
+    }).stdout()
+
+    main_host().power_loss()
+    if shown.contains(said_saved) {
+      expect resumed_at(3) or (resumed_at(2) and not shown.contains("\nMove 3. "))
+    } else if has_earlier or read_file_bytes("parade.sav") is not none {
+      expect resumed_at(2) or (has_earlier and resumed_at(1))
+    }
+  })
+}
+
+test "after save, a failed write ends the sitting just as with --save" with scenarios {
+  with_game(() => {
+    sitting = start_command("--town 182")
+    expect ask(sitting, "save") == "{said_saved}\n"
+    saved = read_file_bytes("parade.sav")
+    main_host().edit_disk(disk => { disk.free_bytes = 0 })
+    expect ask(sitting, "save") == "This sitting is already being saved.\n"
+    expect ask(sitting, "m") == "" and sitting.exit_code() == 2
+    expect sitting.stderr().starts_with("parade: parade.sav: ")
+    expect read_file_bytes("parade.sav") == saved
+  })
+}
+
+test "of several sittings that type save at once, one is saved and all play on" with scenarios {
+  has_earlier = each(false, true)
+  with_game(() => {
+    if has_earlier { _ = run_command("--save parade.sav --town 7") }
+    sittings = List.filled_by(3, _ => start_command("--town 182"))
+    simulate(only: [], () => {
+      for i, sitting in sittings { sitting.type_text("{i + 1}m\nsave\n") }
+      _ = tasks.sleep(1m)
+    })
+
+    in_use = "Not saved in parade.sav: another sitting is using it\n"
+    expect sittings.count(sitting => sitting.stdout().ends_with(in_use)) == 2
+    winner = sittings.find_where(sitting => sitting.stdout().contains(said_saved))
+      else panic("one is saved")
+    for i, sitting in sittings { expect ask(sitting, "m").contains("\nMove {i + 2}. ") }
+    expect_refusal("parade.sav", "another sitting is using it")
+    sittings[winner].signal(:kill)
+    expect sittings[winner].wait_for_exit(1s) is not none and resumed_at(winner + 2)
+  })
+}
+
+test "a save that's refused isn't held, and save works once it's out of the way" with scenarios {
+  with_game(() => {
+    _ = run_command("--save parade.sav --town 182", input: "w\n")
+    sitting = start_command("--town 182")
+    expect ask(sitting, "save") == "Not saved in parade.sav: {would_lose}\n"
+    expect resumed_at(1)
+    _ = main_host().edit_disk(disk => disk.files.swap_remove("parade.sav"))
+    expect ask(sitting, "save") == "{said_saved}\n"
+  })
+}
+
+test "a sitting changes nothing on the disk until save is typed" with scenarios {
+  with_game(() => {
+    _ = run_command("--town 182", input: "{way_home}\nnext\nscores\nsave now\nquit\n")
+    expect main_host().edit_disk(disk => disk.changes_tried) == 0
   })
 }

@@ -31,6 +31,23 @@ for file in pipe . /dev/zero; do
   grep -qF "parade: $file: " error
 done
 
+# The same film is saved halfway through a sitting, and then replaced by one that goes further.
+for moves in 99000 99001; do
+  { seq 1000 | sed 's/.*/99m/' | tr '\n' ' '; [ $moves = 99000 ] || echo m; printf '\nsave\n'; } \
+    | "$PROGRAM" --town 1 --reel 6 | tail -n 1 | grep -q '^Saved\.'
+  "$PROGRAM" --save parade.sav < /dev/null | tail -n 1 | grep -q "^Move $moves\."
+done
+rm parade.sav
+
+# A parade.sav that isn't a file doesn't hold up the sitting, or end it.
+for make in mkfifo mkdir 'ln -s /dev/zero' 'ln -s parade.sav'; do
+  $make parade.sav
+  printf 'save\nm\n' | "$PROGRAM" --town 1 > shown
+  grep -q '^Not saved in parade.sav: ' shown
+  grep -q '^Move 1\.' shown
+  rm -d parade.sav
+done
+
 # A parade.sav that starts like a save, but won't fit in memory, doesn't end the sitting.
 "$PROGRAM" --save parade.sav < /dev/null > /dev/null
 truncate -s 1G parade.sav
