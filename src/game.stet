@@ -174,6 +174,10 @@ pub fn Game.respond(edit self, line: Str) -> Reply {
   claim if succeeds and command.parse(line) returns typed { @is_where_asked(old self, typed) }
   claim if command.parse(line) returns typed { @spares_other_reels(old self, typed) }
   claim if command.parse(line) returns typed { @has_noted_hints(old self, typed) }
+  claim if command.parse(line) returns :save {
+    succeeds and result.wants_save and not result.is_over and identical(self, old self)
+  }
+
   claim @keeps_bests(old self)
   claim if line == "u" { identical(cut_of(@film), was.before_last_move()) } by {
     // A line of one undo is just that undo.
@@ -207,6 +211,10 @@ fn Game.obey(edit self, typed: Command) -> Reply {
   // Nothing moves unless the player moves it.
   claim if typed is :look | :help | :hint | :scores | :replay | :save | :quit {
     identical(@film, old @film)
+  }
+
+  claim if typed is :save {
+    succeeds and result.wants_save and not result.is_over and identical(self, old self)
   }
 
   claim has_obeyed(old @film, typed, @film)

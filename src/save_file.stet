@@ -4,7 +4,7 @@ import tasks
 import ./game { Game }
 import ./held_file { HeldFile }
 import ./save { Flaw, Save }
-import ./shelf { Unsound }
+import ./shelf { Place, Unsound }
 
 // `saved` is what the file holds, or none until a missing file has been created.
 pub type SaveFile { path: Path, file: HeldFile, pub readonly saved: Save? }
@@ -28,6 +28,17 @@ pub fn open(path: Path) -> SaveFile {
 // Starts saving a sitting that's under way, in place of any earlier save that it covers.
 // A write that fails may still have left its file, so `tried` lists this sitting's own attempts.
 pub fn take_over(path: Path, take latest: Save, edit tried: List<Save>) -> SaveFile {
+  claim if succeeds { result.saved == old latest }
+
+  // Nothing is written over a film or a best, unless it's from one of those attempts.
+  claim before SaveFile.keep(held, written) {
+    if held.saved is some(earlier) and not (old tried).has(earlier) {
+      every place: Place {
+        written.shelf.kept_at(place).loses_nothing_of(earlier.shelf.kept_at(place))
+      }
+    }
+  }
+
   var file = open(path)
   if file.saved is some(earlier) and not tried.has(earlier) {
     _ = Game.resume(earlier.shelf, earlier.last_shown)  // It fails if --save would refuse the reel.
@@ -40,6 +51,9 @@ pub fn take_over(path: Path, take latest: Save, edit tried: List<Save>) -> SaveF
 }
 
 pub fn SaveFile.keep(edit self, take latest: Save) {
+  claim if succeeds { @saved == old latest }
+  claim if succeeds and old @saved != old latest { HeldFile.write returned _ }
+
   if @saved == latest { return }
   @file.write(@path, save.encode(latest))
   @saved = latest
