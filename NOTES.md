@@ -57,6 +57,7 @@
   another route doesn't count. A prompted mark and the prompter's route are no loss, as in `restart`.
 - A `save` that fails at the last step may leave its whole file in place. That sitting's next `save`
   may replace it, whatever has been undone since.
+- A save that won't fit in memory is refused as too large.
 - A saved reel is checked against the rules when it's visited, or listed by `scores`. Until then,
   a bad one is carried along as it is, and the other reels can be played.
 - If FILE is a link, the file that it leads to is the save. If FILE is removed or replaced during a
