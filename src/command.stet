@@ -57,6 +57,9 @@ pub fn parse(line: Str) -> Command {
 }
 
 fn parse_orders(word: Str) -> List<Order> {
+  claim if word == "u" { succeeds and result == [:undo] }
+  claim if word == "U" { succeeds and result == [:undo_accident] }
+
   lowered = word.lower_ascii()
   if Direction.from_name(lowered) is some(direction) { return [:move(:march(direction))] }
   match lowered {
