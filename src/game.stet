@@ -301,6 +301,14 @@ fn Game.carry_out(edit self, orders: [Order]) -> Reply {
   claim if has_no_stride { identical(cut_of(@film), due) }
   claim is_same_town(@film, old @film)
   claim @keeps_bests(old self)
+  claim if not result.finale.is_empty() {
+    @film.is_finished() and result.finale == finale(@film, @district) and @has_counted_finish()
+  }
+
+  claim if @film.is_finished()
+      and (not (old @film).is_finished() or orders.first() is some(:undo | :undo_accident)) {
+    not result.finale.is_empty()
+  }
 
   var lines = List<Text>()
   for done, order in orders {
