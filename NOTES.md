@@ -1,11 +1,5 @@
 # Notes
 
-## Open questions
-- Should `save` ever throw away an earlier `parade.sav`'s films or bests? It's meant to take the
-  place of "any earlier save", but rules 7 and 8 say that they're never lost. For now the rules win:
-  `save` refuses just those saves, and the player can move the file aside and try again. It could
-  instead merge the two, but would have to drop one film wherever both have played the same reel.
-
 ## Rules that must always hold
 1. I can about-face exactly when my letters read the same both ways, real word or not, and there
    is no other way to back up.
@@ -55,6 +49,7 @@
 - `save` replaces an earlier save only if nothing is lost: in each of its reels, this sitting's film
   starts with all of its moves, and this sitting has the same best or one that beats it. A tie by
   another route doesn't count. A prompted mark and the prompter's route are no loss, as in `restart`.
+  Otherwise it refuses. It never merges the two.
 - A `save` that fails at the last step may leave its whole file in place. That sitting's next `save`
   may replace it, whatever has been undone since.
 - A save that won't fit in memory is refused as too large.
