@@ -472,3 +472,25 @@ test "a sitting changes nothing on the disk until save is typed" with scenarios 
     expect main_host().edit_disk(disk => disk.changes_tried) == 0
   })
 }
+
+const has_changed = "parade: parade.sav: it has changed since it was read\n"
+
+test "a file that's copied over the save during a sitting is left alone" with scenarios {
+  (options, source) = (each("", "--save parade.sav"), each("old.sav", "letter.txt"))
+  with_game(() => {
+    _ = run_command("--town 182 --save old.sav", input: "{way_home}\n")
+    write_file("letter.txt", letter)
+    sitting = start_command("--town 5 {options}")
+    _ = ask(sitting, "save")
+    copy_over(source, "parade.sav")
+    expect ask(sitting, "m") == "" and sitting.exit_code() == 2
+    expect sitting.stderr() == has_changed
+    expect read_file_bytes("parade.sav") == read_file_bytes(source)
+  })
+}
+
+// Like cp, it writes into the file that's there.
+fn copy_over(from: Str, to: Str) {
+  contents = read_file_bytes(from) else panic("there's a file to copy")
+  main_host().edit_disk(disk => { disk.files[to] = contents })
+}
