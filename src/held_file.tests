@@ -1,4 +1,4 @@
-import system { FakeDisk }
+import system { FakeDisk, FileTime }
 
 with Fs, Disk, FileInfo, FileControl = FakeDisk.new()
 
@@ -77,4 +77,60 @@ test "a full disk leaves the last version, and no draft" {
   Fs.free_bytes = 1
   expect held.write("a", "two") fails io.Error { reason: :full, .. }
   expect io.read_text("a") == "one" and io.list_names(".") == ["a"]
+}
+
+type Offset = Int where 0 <= it < 3
+
+// A turn for the holder to write, or something that another program does to its file.
+type Happening =
+  | write([u8; 3])
+  | look
+  | touch
+  | overwrite(Offset, u8)
+  | append(u8)
+  | cut(Offset)
+  | replace_with_copy
+  | remove
+
+test "a write goes ahead exactly when the file is as its holder left it" (
+  was_there: Bool,
+  happenings: List<Happening>,
+) {
+  var left = copy "one".bytes, is_same_file = true
+  if was_there { io.save("a", left) }
+  var held = hold("a")
+  if held.read("o") is none { held.write("a", left) }
+
+  for happening in happenings + [:write([1, 2, 3])] {
+    before = copy Fs.files.get("a")
+    match happening {
+      :write(contents) if is_same_file and before == left => {
+        held.write("a", contents)
+        left = copy contents[..]
+        expect io.read("a") == left
+      }
+      :write(contents) => {
+        expect held.write("a", contents) fails io.Error { reason: :changed, .. }
+        expect Fs.files.get("a") == before
+      }
+      _ if before is none => {}
+      :look => _ = io.read("a")
+      :touch => file_details.set_times("a", FileTime.from_seconds(7), FileTime.from_seconds(7))
+      :overwrite(at, byte) => edit_unnoticed("a", file => file.write_at(at, [byte]))
+      :append(byte) => edit_unnoticed("a", file => file.add([byte]))
+      :cut(size) => edit_unnoticed("a", file => file.resize(size))
+      :replace_with_copy => io.save("a", io.read("a"))
+      :remove => io.remove("a")
+    }
+
+    if happening is :replace_with_copy | :remove { is_same_file = false }
+  }
+}
+
+// It puts the file's time back, as cp -p can.
+fn edit_unnoticed(path: Path, change: fn(io.File) fails io.Error) {
+  file = io.open_to_write(path)
+  time = file.stat().modified
+  change(file)
+  file_details.set_times(path, time, time)
 }
