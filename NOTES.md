@@ -15,6 +15,8 @@
 9. My save is never left half written, and a file that's refused is never changed.
 10. Once the game has said `Saved`, I can quit or kill it at any moment, and resume where I was.
 11. Typing `save` never moves the parade, and never ends my sitting.
+12. The game never writes over what something else put in my save during the sitting, unless I type
+    `save` and its usual rules allow that.
 
 ## Other rules that a player would notice
 - A town is finished when the leader is back on the site with every piece.
@@ -55,8 +57,7 @@
 - A save that won't fit in memory is refused as too large.
 - A saved reel is checked against the rules when it's visited, or listed by `scores`. Until then,
   a bad one is carried along as it is, and the other reels can be played.
-- If FILE is a link, the file that it leads to is the save. If FILE is removed or replaced during a
-  sitting, the next write fails, and leaves whatever is there alone.
+- If FILE is a link, the file that it leads to is the save.
 - Once a detour is undone, the prompter forgets the route that he worked out for it.
 - The finale leaves out moves that were undone. It pauses between pictures only on a terminal.
   A caption names every accident, even if that takes it past the edge of the film.

@@ -11,8 +11,9 @@ import unix { FileInfo }
 // A sitting that lost the race to create the file blocks other drafts, until it finds that out.
 const wait_for_loser = 10s
 
-// `file` is none until a missing file has been created.
-pub type HeldFile { file: io.File? }
+// `file` is none until a missing file has been created. `contents` is what was last read or
+// written.
+pub type HeldFile { file: io.File?, contents: List<u8> = [] }
 
 // Fails with :busy if another sitting holds it.
 pub fn hold(path: Path) -> HeldFile {
@@ -35,10 +36,29 @@ fn is_at(file: io.File, path: Path) -> Bool {
   io.stat(path) is some(there) and there.is_same_file(file.stat())
 }
 
-// Returns none if the file is missing. One that lacks the signature may be huge or endless, so it's
-// read no further, and comes back empty.
-pub fn HeldFile.read(self, signature: [u8]) -> List<u8>? {
+// Returns none if the file is missing.
+pub fn HeldFile.read<T: Copy + Owned, E: Copy>(
+  edit self,
+  signature: [u8],
+  decode: concurrent fn([u8]) -> T fails E,
+) -> T? {
   file = try @file
+
+  // A file with the signature may still not fit in memory, and that mustn't end a sitting.
+  (decoded, contents) = tasks.isolated(() => {
+    signed = read_signed(file, signature)
+    (decode(signed), signed)
+  }) catch tasks.StopReport(stop) {
+    fail file.error(if stop.reason is :memory { :too_large } else { :other })
+  }
+
+  @contents = contents
+  decoded
+}
+
+// A file that lacks the signature may be huge or endless, so it's read no further, and comes back
+// empty.
+fn read_signed(file: io.File, signature: [u8]) -> List<u8> {
   if file.read_exact(0, signature.size) is some(start) and start == signature {
     file.read_all()
   } else {
@@ -46,9 +66,18 @@ pub fn HeldFile.read(self, signature: [u8]) -> List<u8>? {
   }
 }
 
+// Whether the file is still at the path that was held, with the same contents. The lock only keeps
+// other sittings out, and an edit can keep both the size and the time, so it compares every byte.
+fn HeldFile.is_intact(self, path: Path) -> Bool {
+  file = @file else return false
+  is_at(file, path)
+    and file.size() == @contents.size
+    and file.read_exact(0, @contents.size) == @contents
+}
+
 // `path` is the one that was held.
 pub fn HeldFile.write(edit self, path: Path, contents: [u8]) {
-  if @file is some(file) and not is_at(file, path) { fail io.error(path, :changed) }
+  if @file is not none and not @is_intact(path) { fail io.error(path, :changed) }
 
   target = file_details.resolve_link(path)
   name = target.name() else fail io.error(path, :invalid)
@@ -72,7 +101,7 @@ pub fn HeldFile.write(edit self, path: Path, contents: [u8]) {
     fail e
   }
 
-  @file = draft
+  self = HeldFile { file: draft, contents: copy contents }
   io.sync_parent(target)
 }
 

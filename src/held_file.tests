@@ -2,9 +2,11 @@ import system { FakeDisk, FileTime }
 
 with Fs, Disk, FileInfo, FileControl = FakeDisk.new()
 
+fn as_text(contents: [u8]) -> Text { contents.utf8_lossy() }
+
 test "a file stays held as it's rewritten, and its neighbors are free" {
   var held = hold("a")
-  expect held.read("t") is none
+  expect held.read("t", as_text) is none
   for contents in ["one", "two"] {
     held.write("a", contents)
     expect io.read_text("a") == contents
@@ -16,12 +18,14 @@ test "a file stays held as it's rewritten, and its neighbors are free" {
   expect io.list_names(".") == ["a", "b"]
 
   _ = take held
-  expect hold("a").read("t") == copy "two".bytes
+  var again = hold("a")
+  expect again.read("t", as_text) == "two"
 }
 
 test "a file that starts wrongly isn't read" {
   io.save("a", "a letter")
-  expect hold("a").read(each("a save", "a letter and more")) == List<u8>()
+  var held = hold("a")
+  expect held.read(each("a save", "a letter and more"), as_text) == ""
 }
 
 expect hold("new/") fails io.Error { reason: :is_folder, .. }
@@ -99,7 +103,7 @@ test "a write goes ahead exactly when the file is as its holder left it" (
   var left = copy "one".bytes, is_same_file = true
   if was_there { io.save("a", left) }
   var held = hold("a")
-  if held.read("o") is none { held.write("a", left) }
+  if held.read("o", as_text) is none { held.write("a", left) }
 
   for happening in happenings + [:write([1, 2, 3])] {
     before = copy Fs.files.get("a")

@@ -1,6 +1,5 @@
 // The file that a sitting is saved in.
 import io
-import tasks
 import ./game { Game }
 import ./held_file { HeldFile }
 import ./save { Flaw, Save }
@@ -13,15 +12,8 @@ pub type SaveFile { path: Path, file: HeldFile, pub readonly saved: Save? }
 pub data WouldLose {}
 
 pub fn open(path: Path) -> SaveFile {
-  file = held_file.hold(path)
-
-  // A file that starts like a save may still not fit in memory, and that mustn't end a sitting.
-  saved = tasks.isolated(
-    () => file.read(save.signature).map(contents => save.decode(contents))
-  ) catch tasks.StopReport(stop) {
-    fail io.error(path, if stop.reason is :memory { :too_large } else { :other })
-  }
-
+  var file = held_file.hold(path)
+  saved = file.read(save.signature, save.decode)
   SaveFile { path, file, saved }
 }
 

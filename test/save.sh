@@ -55,3 +55,26 @@ printf 'save\nm\n' | STET_MEMORY=200M "$PROGRAM" --town 1 > shown
 grep -qx "Not saved in parade.sav: it's too large" shown
 grep -q '^Move 1\.' shown
 rm parade.sav
+
+# Waits until the sitting that's writing to `shown` has printed a line that starts with $1.
+await() {
+  for _ in $(seq 600); do
+    if grep -qs "^$1" shown; then return; fi
+    sleep 0.1
+  done
+  exit 1
+}
+
+# A save may be touched and read during a sitting, but one that's copied over it is left alone.
+echo w | "$PROGRAM" --town 182 --save old.sav > /dev/null
+rm shown
+code=0
+{
+  echo save; await Saved; touch parade.sav; cat parade.sav > /dev/null
+  echo m; await 'Move 1\.'; cp old.sav parade.sav
+  echo m
+} | "$PROGRAM" --town 5 > shown 2> error || code=$?
+[ $code = 2 ]
+grep -qx 'parade: parade.sav: it has changed since it was read' error
+cmp old.sav parade.sav
+rm parade.sav
