@@ -1,8 +1,8 @@
 // These tests run the real main on a simulated machine.
 import crc
 import server/scenarios {
-  becomes_true, check_all_or_nothing, main_host, read_file_bytes, run_command, start_command,
-  write_file,
+  becomes_true, check_all_or_nothing, main_host, read_file_bytes, remove_file, run_command,
+  start_command, write_file,
 }
 import ./command
 import ./director
@@ -493,4 +493,32 @@ test "a file that's copied over the save during a sitting is left alone" with sc
 fn copy_over(from: Str, to: Str) {
   contents = read_file_bytes(from) else panic("there's a file to copy")
   main_host().edit_disk(disk => { disk.files[to] = contents })
+}
+
+test "once the sitting's file is gone, save starts again in parade.sav" with scenarios {
+  (options, file) = each(("", "parade.sav"), ("--save other.sav", "other.sav"))
+  with_game(() => {
+    sitting = start_command("--town 1927 {options}")
+    _ = ask(sitting, "4e\nsave")
+    remove_file(file)
+    expect ask(sitting, "save") == "{said_saved}\n"
+    _ = ask(sitting, "n\nquit")
+    expect sitting.exit_code() == 0 and resumed_at(5)
+    expect read_file_bytes("other.sav") is none
+  })
+}
+
+test "once the sitting's file is changed, save may refuse, and play goes on unsaved"
+    with scenarios {
+  (source, reason) = each(("old.sav", would_lose), ("letter.txt", "this isn't a save"))
+  with_game(() => {
+    _ = run_command("--town 182 --save old.sav", input: "{way_home}\n")
+    write_file("letter.txt", letter)
+    sitting = start_command("--town 5 --save parade.sav")
+    _ = ask(sitting, "look")
+    copy_over(source, "parade.sav")
+    expect ask(sitting, "save") == "Not saved in parade.sav: {reason}\n"
+    expect ask(sitting, "m").contains("\nMove 1. ")
+    expect read_file_bytes("parade.sav") == read_file_bytes(source)
+  })
 }
