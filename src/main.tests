@@ -1,9 +1,11 @@
 // These tests run the real main on a simulated machine.
 import crc
+import file_details
 import server/scenarios {
   becomes_true, check_all_or_nothing, main_host, read_file_bytes, remove_file, run_command,
   start_command, write_file,
 }
+import system { FakeDisk }
 import ./command
 import ./director
 
@@ -300,6 +302,7 @@ test "the owner's sittings beside a parade.sav that isn't a save" with scenarios
 }
 
 const said_saved = "Saved. To resume, start with --save parade.sav"
+const said_already = "This sitting is already being saved."
 const would_lose = "it has films or bests that would be lost, so move it aside first"
 const way_home = "w 2s 10e 2n 2e 2n f 4s f 2w 2s 2w 2n 3w"
 
@@ -427,7 +430,7 @@ test "after save, a failed write ends the sitting just as with --save" with scen
     expect ask(sitting, "save") == "{said_saved}\n"
     saved = read_file_bytes("parade.sav")
     main_host().edit_disk(disk => { disk.free_bytes = 0 })
-    expect ask(sitting, "save") == "This sitting is already being saved.\n"
+    expect ask(sitting, "save") == "{said_already}\n"
     expect ask(sitting, "m") == "" and sitting.exit_code() == 2
     expect sitting.stderr().starts_with("parade: parade.sav: ")
     expect read_file_bytes("parade.sav") == saved
@@ -521,4 +524,56 @@ test "once the sitting's file is changed, save may refuse, and play goes on unsa
     expect ask(sitting, "m").contains("\nMove 1. ")
     expect read_file_bytes("parade.sav") == read_file_bytes(source)
   })
+}
+
+// Something that the player does, in the game or to its file from another terminal.
+type Deed = save | move | undo | back_up | copy_back | move_back | scribble | remove | protect
+
+test "save is true to its word, whatever has become of the sitting's file" (
+  is_named: Bool,
+  deeds: List<Deed>,
+) with Fs, Disk, FileInfo, FileControl = FakeDisk.new() {
+  set_time_limit(120s)
+  var game = Game(182, :mews), tried = List<Save>(), backup = copy letter.bytes
+  var path: Path = if is_named { "other.sav" } else { default_save }
+  var file: SaveFile? = if is_named { save_file.open(path) } else { none }
+  keep(edit file, game)
+  for deed in [Deed.save] + deeds + [:save] {
+    match deed {
+      :save => {
+        earlier = save_at(default_save)
+        answer = start_saving(edit file, game, edit tried)
+        if answer == said_saved { path = default_save }
+        if answer == said_saved or answer == said_already {
+          expect file is not none and save_at(path) == game.to_save()
+        } else {
+          // A sitting that was never saved is refused in the same words.
+          var no_file: SaveFile? = none, none_tried = List<Save>()
+          expect file is none and answer == start_saving(edit no_file, game, edit none_tried)
+        }
+
+        if earlier is some(was) {
+          expect save_at(default_save) is some(now) and now.shelf.covers(was.shelf)
+        }
+      }
+      :move | :undo => {
+        _ = game.respond(if deed is :move { "m" } else { "u" })
+        keep(edit file, game) catch _ { return }  // A failed write ends the sitting.
+      }
+      :copy_back => Fs.files[path.display()] = backup
+      :scribble => Fs.files[path.display()] = copy letter.bytes
+      :move_back => {
+        io.save("backup", backup)
+        io.rename("backup", path)
+      }
+      :remove => io.remove(path)
+      :back_up => if io.exists(path) { backup = io.read(path) }
+      :protect => if io.exists(path) { file_details.chmod(path, 0o444) }
+    }
+  }
+}
+
+// What --save would resume, were the file not in use.
+fn save_at(path: Path) -> Save? {
+  save.decode(io.open_to_write(path, create: false).read_all()) catch _ { return none }
 }
