@@ -13,7 +13,8 @@
    to its first frame. Nothing that I do in one reel changes another.
 8. A best is a route that really got me home. It's never lost, and never gets worse.
 9. My save is never left half written, and a file that's refused is never changed.
-10. Once the game has said `Saved`, I can quit or kill it at any moment, and resume where I was.
+10. Once `save` has said that I'm saved, or already being saved, I can quit or kill the game at any
+    moment, and resume where I was.
 11. Typing `save` never moves the parade, and never ends my sitting.
 12. The game never writes over what something else put in my save during the sitting, unless I type
     `save` and its usual rules allow that.
@@ -52,8 +53,10 @@
   starts with all of its moves, and this sitting has the same best or one that beats it. A tie by
   another route doesn't count. A prompted mark and the prompter's route are no loss, as in `restart`.
   Otherwise it refuses. It never merges the two.
-- A `save` that fails at the last step may leave its whole file in place. That sitting's next `save`
-  may replace it, whatever has been undone since.
+- A `save` that fails at the last step may leave its whole file in place. Until one works, that
+  sitting's `save` may replace it, whatever has been undone since.
+- To `save`, a sitting's file that has become read-only or unreadable has changed, since it couldn't
+  be resumed.
 - A save that won't fit in memory is refused as too large.
 - A saved reel is checked against the rules when it's visited, or listed by `scores`. Until then,
   a bad one is carried along as it is, and the other reels can be played.

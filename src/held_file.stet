@@ -75,6 +75,11 @@ fn HeldFile.is_intact(self, path: Path) -> Bool {
     and file.read_exact(0, @contents.size) == @contents
 }
 
+// Whether a later sitting could hold the file, and would find what this one left there.
+pub fn HeldFile.would_reopen(self, path: Path) -> Bool {
+  (@is_intact(path) and is_at(io.open_to_write(path, create: false), path)) catch _ { false }
+}
+
 // `path` is the one that was held.
 pub fn HeldFile.write(edit self, path: Path, contents: [u8]) {
   if @file is not none and not @is_intact(path) { fail io.error(path, :changed) }

@@ -71,8 +71,9 @@ fn keep(edit file: SaveFile?, game: Game) {
 
 // Returns the line that says how it went. It can't fail, since that would end the sitting.
 fn start_saving(edit file: SaveFile?, game: Game, edit tried: List<Save>) -> Text fails nothing {
-  if file is not none { return "This sitting is already being saved." }
+  if file is some(open) and open.can_resume() { return "This sitting is already being saved." }
 
+  file = none  // This lets go of a file that has changed, since its lock would be in the way.
   latest = game.to_save()
   file = save_file.explaining(() => save_file.take_over(default_save, latest, edit tried)) catch e {
     return "Not saved in {default_save}: {e.reason}"

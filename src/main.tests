@@ -526,6 +526,19 @@ test "once the sitting's file is changed, save may refuse, and play goes on unsa
   })
 }
 
+test "save doesn't lose the film in a restored copy of the sitting's own save" with scenarios {
+  with_game(() => {
+    sitting = start_command("--town 1927")
+    _ = ask(sitting, "4e\nsave")
+    copy_over("parade.sav", "backup")
+    _ = ask(sitting, "2u")
+    copy_over("backup", "parade.sav")
+    expect ask(sitting, "save") == "Not saved in parade.sav: {would_lose}\n"
+    _ = ask(sitting, "2e n")
+    expect ask(sitting, "save") == "{said_saved}\n"
+  })
+}
+
 // Something that the player does, in the game or to its file from another terminal.
 type Deed = save | move | undo | back_up | copy_back | move_back | scribble | remove | protect
 

@@ -18,7 +18,8 @@ pub fn open(path: Path) -> SaveFile {
 }
 
 // Starts saving a sitting that's under way, in place of any earlier save that it covers.
-// A write that fails may still have left its file, so `tried` lists this sitting's own attempts.
+// A write that fails may still have left its file, so `tried` lists this sitting's own attempts
+// since the last that worked.
 pub fn take_over(path: Path, take latest: Save, edit tried: List<Save>) -> SaveFile {
   claim if succeeds { result.saved == old latest }
 
@@ -39,8 +40,12 @@ pub fn take_over(path: Path, take latest: Save, edit tried: List<Save>) -> SaveF
 
   tried.push_unique(latest)
   file.keep(latest)
+  tried.clear()
   file
 }
+
+// Whether the player could quit now, and resume from this file.
+pub fn SaveFile.can_resume(self) -> Bool { @file.would_reopen(@path) }
 
 pub fn SaveFile.keep(edit self, take latest: Save) {
   claim if succeeds { @saved == old latest }

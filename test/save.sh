@@ -78,3 +78,10 @@ code=0
 grep -qx 'parade: parade.sav: it has changed since it was read' error
 cmp old.sav parade.sav
 rm parade.sav
+
+# Once its file has been removed, a sitting can be saved again.
+rm shown
+{ printf '4e\nsave\n'; await Saved; rm parade.sav; echo save; } | "$PROGRAM" --town 1927 > shown
+[ "$(grep -c '^Saved\.' shown)" = 2 ]
+"$PROGRAM" --save parade.sav < /dev/null | tail -n 1 | grep -q '^Move 4\.'
+rm parade.sav
