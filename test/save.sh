@@ -31,6 +31,16 @@ for file in pipe . /dev/zero; do
   grep -qF "parade: $file: " error
 done
 
+# So is the game's own output.
+{
+  code=0
+  echo e | timeout 20 "$PROGRAM" --town 1927 --save /dev/stdout 2> error || code=$?
+  echo $code > code
+} | cat > shown
+[ "$(cat code)" = 2 ]
+[ ! -s shown ]
+grep -qF 'parade: /dev/stdout: ' error
+
 # The same film is saved halfway through a sitting, and then replaced by one that goes further.
 for moves in 99000 99001; do
   { seq 1000 | sed 's/.*/99m/' | tr '\n' ' '; [ $moves = 99000 ] || echo m; printf '\nsave\n'; } \
