@@ -1,0 +1,52 @@
+#!/usr/bin/env python3
+# Whatever the game's standard streams are joined to, it never waits for a save from one of them.
+import os
+import pty
+import socket
+import subprocess
+
+NOT_A_FILE = "it's a pipe, a socket or a device that can't be used here"
+
+
+def socket_pair():
+    return [end.detach() for end in socket.socketpair()]
+
+
+# Returns the exit code and all that was printed, with `stream` joined to a new channel.
+def play(options, stream, new_channel):
+    ours, theirs = new_channel()
+    if stream == "stdin" and new_channel is os.pipe:
+        ours, theirs = theirs, ours
+
+    streams = dict.fromkeys(["stdin", "stdout", "stderr"], subprocess.PIPE) | {stream: theirs}
+    command = ["timeout", "20", os.environ["PROGRAM"], "--town", "1927", *options]
+    game = subprocess.Popen(command, **streams)
+    typed = b"save\nquit\n"
+    if stream == "stdin":
+        os.write(ours, typed)
+
+    printed = b"".join(filter(None, game.communicate(typed if game.stdin else None)))
+    if stream != "stdin":
+        os.write(theirs, b"\0")
+        while not printed.endswith(b"\0"):
+            printed += os.read(ours, 4096)
+
+    return game.returncode, printed.decode().rstrip("\0").splitlines()
+
+
+for new_channel, reason in [
+    (pty.openpty, "this isn't a save"),
+    (os.pipe, NOT_A_FILE),
+    (socket_pair, NOT_A_FILE),
+]:
+    for number, stream in enumerate(["stdin", "stdout", "stderr"]):
+        for name in [f"/dev/{stream}", f"/dev/fd/{number}"]:
+            case = (new_channel.__name__, name)
+            code, lines = play(["--save", name], stream, new_channel)
+            assert (code, lines) == (2, [f"parade: {name}: {reason}"]), (case, code, lines)
+
+            os.symlink(name, "parade.sav")
+            code, lines = play([], stream, new_channel)
+            refusals = [line for line in lines if line.startswith("Not saved in parade.sav: ")]
+            assert code == 0 and len(refusals) == 1, (case, code, lines)
+            os.remove("parade.sav")
