@@ -57,12 +57,13 @@ pub fn HeldFile.read<T: Copy + Owned, E: Copy>(
 }
 
 // A file that lacks the signature may be huge or endless, so it's read no further, and comes back
-// empty.
+// empty. Only a regular file is read at all, since a pipe or a terminal would wait for input.
 fn read_signed(file: io.File, signature: [u8]) -> List<u8> {
-  if file.read_exact(0, signature.size) is some(start) and start == signature {
-    file.read_all()
-  } else {
-    List<u8>()
+  match file.stat().kind {
+    :pipe | :socket => fail file.error(:not_file)
+    :file if file.read_exact(0, signature.size) is some(start) and start == signature =>
+      file.read_all()
+    else => []
   }
 }
 
