@@ -95,3 +95,13 @@ rm shown
 [ "$(grep -c '^Saved\.' shown)" = 2 ]
 "$PROGRAM" --save parade.sav < /dev/null | tail -n 1 | grep -q '^Move 4\.'
 rm parade.sav
+
+# A link into a missing folder is refused for that reason, and left alone.
+ln -s no/where parade.sav
+echo save | "$PROGRAM" --town 1 | grep -qx 'Not saved in parade.sav: no such file or folder'
+code=0
+"$PROGRAM" --save parade.sav < /dev/null 2> error || code=$?
+[ $code = 2 ]
+grep -qx 'parade: parade.sav: no such file or folder' error
+[ "$(readlink parade.sav)" = no/where ]
+rm parade.sav
