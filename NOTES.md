@@ -60,7 +60,8 @@
 - A save that won't fit in memory is refused as too large.
 - A saved reel is checked against the rules when it's visited, or listed by `scores`. Until then,
   a bad one is carried along as it is, and the other reels can be played.
-- If FILE is a link, the file that it leads to is the save.
+- If FILE is a link, the file that it leads to is the save. One that leads to or into a missing
+  folder is refused with `no such file or folder`.
 - Once a detour is undone, the prompter forgets the route that he worked out for it.
 - The finale leaves out moves that were undone. It pauses between pictures only on a terminal.
   A caption names every accident, even if that takes it past the edge of the film.

@@ -85,7 +85,7 @@ pub fn HeldFile.would_reopen(self, path: Path) -> Bool {
 pub fn HeldFile.write(edit self, path: Path, contents: [u8]) {
   if @file is not none and not @is_intact(path) { fail io.error(path, :changed) }
 
-  target = file_details.resolve_link(path)
+  target = if @file is none { where_to_create(path) } else { file_details.resolve_link(path) }
   name = target.name() else fail io.error(path, :invalid)
   folder = match FileInfo.open_parent(target, :manage) {
     :ok(folder) => folder
@@ -109,6 +109,18 @@ pub fn HeldFile.write(edit self, path: Path, contents: [u8]) {
 
   self = HeldFile { file: draft, contents: copy contents }
   io.sync_parent(target)
+}
+
+// Where a path leads, once `hold` has found it missing. A link that may not be followed fails
+// there, so one that's denied here leads into a missing folder.
+fn where_to_create(path: Path) -> Path {
+  target = file_details.resolve_link(path) catch io.Error { reason: :denied, .. } {
+    fail io.error(path, :missing)
+  }
+
+  // A link to the missing folder itself couldn't reach a file of that name.
+  if target.display().ends_with("/") { fail io.error(path, :missing) }
+  target
 }
 
 fn start_draft(folder: OpenFile, name: [u8], overwrite: Overwrite) -> OpenFile {
