@@ -130,6 +130,71 @@ test "the owner's four sittings with one save" with scenarios {
   })
 }
 
+const crank_back = "The prompter can find no way out. Crank back with:"
+
+const long_way_round =
+  "8w 2n 2w 2n 2w f s 2e 2s 15e f 4w 2s 10w f 6e 2n 5w f 3e f 2n 6e 2n 2e 2n 6e 4s 2e f 2n "
+    + "6w 2s 2w 2s 6w 2s 6w 2n 2w 2s 4w 2n f 2e 2n 2e 2s 8e 2s 2w f n 2w 2n 2e 4n 4w 2n w f 2e "
+    + "4s 6e 2s 8w 2n 2e 4n 4w 4s 2w f 2n 4w 2s 2e f n 4e 2n 4w f e 2s 4w 2s 2e f n 4e 4s 2w f "
+    + "3n 4e 4s 2e 4n 2e 2n f w 4s 2w 4n 4w 2n 4w f e 6s 2w f 3n 4e 4s 2w 2s 4e 2s 6e"
+
+test "the owner's hints, which each ask for the fewest undos" with scenarios {
+  set_time_limit(120s)
+  with_game(() => {
+    expect_sitting(
+      "--town 1007",
+      ["6e n f 5w 2s 4e 4s 6e f 4w 4n 8w 2s 2e", "hint", "7u", "hint"],
+      last_line: "{crank_back} u",
+      checksum: 0xf9b9bdc1,
+    )
+    expect_sitting(
+      "--town 4627",
+      ["2e f w 2s 3e f 2n 4e 2n 6e f 4w 2s 2e 2s 8w 2n", "hint", "hint"],
+      last_line: "{crank_back} 2u",
+      checksum: 0x0f378641,
+    )
+    expect_sitting(
+      "--town 24 --reel 6",
+      [long_way_round, "hint"],
+      last_line: "{crank_back} 8u",
+      checksum: 0xca96259b,
+    )
+    expect_sitting(
+      "--town 18 --reel 2",
+      [
+        "2e m 3e 4s 6w 2s 4w 2n 2w 4n f 2e 2s 4e 2n 6e 2s 4e 4n f 2e 4n",
+        "hint",
+        "next",
+        "reel 2",
+        "hint",
+      ],
+      last_line: "{crank_back} 6u",
+      checksum: 0x1cc4d718,
+    )
+    expect_sitting(
+      "--town 7",
+      [
+        "m 5e 2s 2e 2n 2e 4n f 2s 2w 2n 8w 2s 10e 6n 2w f 2s 2w 2n 8w 2s 8e 2n 8w 2s 2e 2s 6e",
+        "hint",
+      ],
+      last_line: "{crank_back} 52u",
+      checksum: 0x4dc93a27,
+    )
+    expect_sitting(
+      "--town 20 --save parade.sav",
+      ["2n m 2n 8e 2s 6w", "hint"],
+      last_line: "{crank_back} 6u",
+      checksum: 0x38cadfc2,
+    )
+    expect_sitting(
+      "--save parade.sav",
+      ["hint", "2u", "hint"],
+      last_line: "{crank_back} 4u",
+      checksum: 0xb63711df,
+    )
+  })
+}
+
 fn expect_refusal(file: Str, problem: Str) {
   before = read_file_bytes(file)
   played = run_command("--save {file} --town 182", input: "w\n")
