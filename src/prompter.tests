@@ -1,3 +1,5 @@
+import random
+import ./director
 import ./sketch { moves_of, sketch }
 
 fn play_those_allowed(edit film: Film, moves: [Move]) {
@@ -84,4 +86,73 @@ test "in a town that's too small to try his patience, he finds a way out if ther
   var film = Film(town.streets, town.scene)
   play_those_allowed(edit film, moves)
   expect (find_route(film.streets, film.now) is not none) == can_be_finished(film.streets, film.now)
+}
+
+// Does as he says until the parade is home, and returns how many moves he had it undo first. He
+// must say the same when he's asked again, and never ask for a second undo.
+fn follow_home(take prompter: Prompter, take film: Film) -> Size {
+  first = prompter.hint(film)
+  expect prompter.hint(film) == first
+  undone = if first is :undo(count) { count } else { 0 }
+  for _ in 0..undone { expect film.undo() is not none }
+  while not film.is_finished() {
+    :play(moves) = prompter.hint(film) else panic("he knows a way on from here")
+    expect not moves.is_empty()
+    for move in moves { _ = film.play(move) }
+  }
+
+  undone
+}
+
+// Every scene of a film leads to the later ones, so if one undo fewer won't do, nor will any less.
+fn expect_fewest_undos(solution: [Move], film: Film) {
+  undone = follow_home(Prompter(solution), film)
+  if undone == 0 { return }
+  expect not can_be_finished(film.streets, film.scene_after(film.frames.size - undone + 1))
+}
+
+// Mostly marches, and stops early if it's stuck or home.
+fn wander(edit film: Film, seed: Int, moves: Size) {
+  var rng = random.new(seed)
+  for _ in 0..moves {
+    if film.now.is_stuck(film.streets) { return }
+    marches = film.now.ways_on(film.streets).map(way => Move.march(way))
+    choices = if marches.is_empty() or rng.below(10) == 0 { moves_of("ffm") } else { marches }
+    play_those_allowed(edit film, [choices[rng.below(choices.size)]])
+  }
+}
+
+type Ramble = Int where 0 <= it <= 40
+
+test "in a small town, he asks for the fewest undos that get the parade home" (
+  stretches: [Stretch; 3],
+  seed: Int,
+  moves: Ramble,
+) {
+  [a, b, c] = stretches.map(stretch => stretch.mark) else panic("there are three")
+  town = sketch(
+    "NOON",
+    """
+      ##############
+      #!.&4321..{a}.$#
+      #.######.#####
+      #...{b}.....{c}.s#
+      ##############
+      """,
+  )
+
+  solution = find_route(town.streets, town.scene) else return
+  var film = Film(town.streets, town.scene)
+  wander(edit film, seed, moves)
+  expect_fewest_undos(solution, film)
+}
+
+test "in a real town, he asks for the fewest undos that get the parade home" {
+  set_time_limit(120s)
+  seed = each(0..30)
+  town = director.make_town(seed, :mews)
+  var film = Film(town.streets, town.opening)
+  play_those_allowed(edit film, town.solution.first_items(seed))
+  wander(edit film, seed, 60)
+  expect_fewest_undos(town.solution, film)
 }
