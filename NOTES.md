@@ -18,6 +18,8 @@
 11. Typing `save` never moves the parade, and never ends my sitting.
 12. The game never writes over what something else put in my save during the sitting, unless I type
     `save` and its usual rules allow that.
+13. A hint never takes back a move that I could keep, unless the prompter gave up searching. After I
+    undo what he asks, his hints get me home.
 
 ## Other rules that a player would notice
 - A town is finished when the leader is back on the site with every piece.

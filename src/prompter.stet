@@ -7,9 +7,8 @@ import ./scene { Move, Policeman, Scene }
 import ./streets { Streets }
 import ./town { finishes }
 
-// Each search gives up after this many scenes, which takes about half a second.
-const patience = 250_000
-const accidents_to_reconsider = 3
+// How many scenes he looks at in each pass back through the film.
+const usual_patience = 500_000
 
 // The search prefers a scene with one more piece, unless that took this many more moves.
 const piece_worth = 50
@@ -32,31 +31,25 @@ pub fn Prompter.rewrite(self) -> Rewrite? {
   if @borrowed == 0 { none } else { Rewrite { script: copy @script, borrowed: @borrowed } }
 }
 
-// The next few moves or, if he finds no way on, how many to undo to reach a scene that has one.
-pub fn Prompter.hint(edit self, film: Film) -> Hint {
+// The next few moves or, if he finds no way on, how many to undo to reach the last scene with one.
+pub fn Prompter.hint(edit self, film: Film, patience: Size = usual_patience) -> Hint {
   route = film.route()
   if not route.starts_with(@script[..@borrowed]) { self = Prompter(@solution) }
-
-  var agreed = 0
-  while agreed < route.size and @script.get(agreed) == route[agreed] { agreed += 1 }
-
-  // He tries the present, and then the moment before each of the latest accidents.
-  var moments: List<Size> = [route.size]
-  for i, frame in reverse film.frames {
-    if frame.events.any(event => event.is_accident()) { moments.push(i) }
-  }
-
-  for moment in moments.first_items(1 + accidents_to_reconsider) {
-    if moment <= agreed { break }
-    rest = find_route(film.streets, film.scene_after(moment)) else continue
+  if last_way_out(film, @agreed(route), patience) is some(WayOut { moment, rest }) {
     @script = route[..moment] + rest
     @borrowed = moment
-    agreed = moment
-    break
   }
 
+  agreed = @agreed(route)
   if agreed < route.size { return :undo(route.size - agreed) }
   :play(next_bit(film.streets, film.now, @script[agreed..]))
+}
+
+// How many moves the route makes before it leaves the script.
+fn Prompter.agreed(self, route: [Move]) -> Size {
+  var agreed = 0
+  while agreed < route.size and @script.get(agreed) == route[agreed] { agreed += 1 }
+  agreed
 }
 
 // The moves as far as the next accident or about-face, so as not to give everything away.
@@ -78,20 +71,78 @@ data Step { move: Move, previous: Size? }
 // pass over the only scene that leads home.
 type Detail = rough | exact
 
-// It only misses a route by running out of patience, and one that it returns is real.
-fn find_route(streets: Streets, from: Scene) -> List<Move>? {
-  claim if result is some(route) { finishes(streets, from, route) }
+// After the film's first `moment` moves, `rest` finishes the town.
+data WayOut { moment: Size, rest: List<Move> }
 
-  search(streets, from, :rough) else search(streets, from, :exact)
+spec fn WayOut.is_real(self, film: Film) -> Bool {
+  @moment <= film.frames.size and finishes(film.streets, film.scene_after(@moment), @rest)
 }
 
-// A best-first search.
-fn search(streets: Streets, from: Scene, detail: Detail) -> List<Move>? {
+// The latest way out after the first `known` moves. It only misses one by running out of patience.
+//
+// `known` says where a pass stops, and has no say in what it finds before that. So once the script
+// has the answer, asking again finds nothing later, even if he gave up.
+fn last_way_out(film: Film, known: Size, patience: Size) -> WayOut? {
+  claim if result is some(way) { way.moment > known and way.is_real(film) }
+
+  rough = search_back(film, known, :rough, patience)
+  way = try (search_back(film, rough?.moment else known, :exact, patience) else rough)
+  if way.moment == film.frames.size { return way }
+
+  // The moves that are to be undone have steered that route, so he looks for one afresh.
+  rest = find_route(film.streets, film.scene_after(way.moment), patience / 4) else return way
+  WayOut { moment: way.moment, rest }
+}
+
+// Searches from the present, and then from each earlier moment. All that a lost scene leads to is
+// lost too, so no search goes where an earlier one has been.
+fn search_back(film: Film, known: Size, detail: Detail, patience: Size) -> WayOut? {
+  claim if result is some(way) { way.moment > known and way.is_real(film) }
+
+  var seen = Set<u64>()
+  for moment in reverse known + 1..film.frames.size + 1 {
+    if seen.size >= patience { break }
+    scene = film.scene_after(moment)
+    mark = fingerprint(film.streets, scene, detail)
+    if seen.has(mark) { continue }
+
+    // Each gets half of the patience that's left, so a hard one leaves some for those before it.
+    limit = (seen.size + patience) / 2
+    if search(film.streets, scene, detail, edit seen, limit) is some(rest) {
+      return WayOut { moment, rest }
+    }
+
+    seen.add(mark)
+  }
+
+  none
+}
+
+// It only misses a route by reaching the limit, and one that it returns is real.
+fn find_route(streets: Streets, from: Scene, limit: Size) -> List<Move>? {
   claim if result is some(route) { finishes(streets, from, route) }
 
-  var leads = Heap<Lead>(), trail = List<Step>(), seen = Set<u64>()
+  for detail in Detail.all {
+    var seen = Set<u64>()
+    if search(streets, from, detail, edit seen, limit) is some(route) { return route }
+  }
+
+  none
+}
+
+// A best-first search of the scenes that aren't in `seen`. It gives up once that holds `limit`.
+fn search(
+  streets: Streets,
+  from: Scene,
+  detail: Detail,
+  edit seen: Set<u64>,
+  limit: Size,
+) -> List<Move>? {
+  claim if result is some(route) { finishes(streets, from, route) }
+
+  var leads = Heap<Lead>(), trail = List<Step>()
   leads.push(Lead { scene: from, step: none, moves: 0, cost: 0 }, is_cheaper)
-  while trail.size < patience {
+  while seen.size < limit {
     lead = try leads.pop(is_cheaper)
     if lead.scene.is_finished(streets) {
       route = retrace(trail, lead.step)

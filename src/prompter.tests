@@ -85,18 +85,21 @@ test "in a town that's too small to try his patience, he finds a way out if ther
   town = sketch("NOON", "#&!{".".repeat(lag)}4321{props}...$#")
   var film = Film(town.streets, town.scene)
   play_those_allowed(edit film, moves)
-  expect (find_route(film.streets, film.now) is not none) == can_be_finished(film.streets, film.now)
+  has_way_out = can_be_finished(film.streets, film.now)
+  expect (find_route(film.streets, film.now, usual_patience) is not none) == has_way_out
+  if film.frames.is_empty() { return }
+  expect (last_way_out(film, 0, usual_patience)?.moment == film.frames.size) == has_way_out
 }
 
 // Does as he says until the parade is home, and returns how many moves he had it undo first. He
 // must say the same when he's asked again, and never ask for a second undo.
-fn follow_home(take prompter: Prompter, take film: Film) -> Size {
-  first = prompter.hint(film)
-  expect prompter.hint(film) == first
+fn follow_home(take prompter: Prompter, take film: Film, patience: Size = usual_patience) -> Size {
+  first = prompter.hint(film, patience)
+  expect prompter.hint(film, patience) == first
   undone = if first is :undo(count) { count } else { 0 }
   for _ in 0..undone { expect film.undo() is not none }
   while not film.is_finished() {
-    :play(moves) = prompter.hint(film) else panic("he knows a way on from here")
+    :play(moves) = prompter.hint(film, patience) else panic("he knows a way on from here")
     expect not moves.is_empty()
     for move in moves { _ = film.play(move) }
   }
@@ -141,7 +144,7 @@ test "in a small town, he asks for the fewest undos that get the parade home" (
       """,
   )
 
-  solution = find_route(town.streets, town.scene) else return
+  solution = find_route(town.streets, town.scene, usual_patience) else return
   var film = Film(town.streets, town.scene)
   wander(edit film, seed, moves)
   expect_fewest_undos(solution, film)
@@ -155,4 +158,15 @@ test "in a real town, he asks for the fewest undos that get the parade home" {
   play_those_allowed(edit film, town.solution.first_items(seed))
   wander(edit film, seed, 60)
   expect_fewest_undos(town.solution, film)
+}
+
+test "however soon he gives up, he stands by his answer, and it gets the parade home" {
+  set_time_limit(120s)
+  seed = each(0..30)
+  town = director.make_town(seed, :mews)
+  var film = Film(town.streets, town.opening)
+  wander(edit film, seed, 60)
+  for patience in [0, 1, 30, 100, 300, 1000, 3000] {
+    _ = follow_home(Prompter(town.solution), film, patience)
+  }
 }

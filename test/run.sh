@@ -23,3 +23,9 @@ done
 "$PROGRAM" --town 1 --reel 6 < typed > shown
 grep -q '^Move 99000\.' shown
 tail -n 14 shown | cmp - opening
+
+# Marking time for 99,000 moves in a lost town costs no more undos than those moves.
+{ echo '6e n f 5w 2s 4e 4s 6e f 4w 4n 8w 2s 2e'; seq 1000 | sed 's/.*/99m/' | tr '\n' ' '; } > typed
+printf '\nhint\n' >> typed
+"$PROGRAM" --town 1007 < typed | tail -n 1 | sed 's/.*: //' > undos
+cat typed undos | "$PROGRAM" --town 1007 | tail -n 1 | grep -q '^Move 42\.'
