@@ -2,7 +2,7 @@
 // and rewrites it when the player goes another way. If they undo the moves that a rewrite was made
 // for, he goes back to the town's own solution.
 import ./film { Film }
-import ./grid { Spot }
+import ./grid { Direction }
 import ./scene { Move, Policeman, Scene }
 import ./streets { Streets }
 import ./town { finishes }
@@ -12,6 +12,8 @@ const usual_patience = 500_000
 
 // The search prefers a scene with one more piece, unless that took this many more moves.
 const piece_worth = 50
+
+const every_move: List<Move> = Direction.all.map(way => Move.march(way)) + [:about_face, :mark_time]
 
 pub type Hint = play(List<Move>) | undo(Size)
 
@@ -150,8 +152,7 @@ fn search(
       return route
     }
 
-    for move in lead.scene.ways_on(streets).map(way => Move.march(way))
-        + [:about_face, :mark_time] {
+    for move in every_move {
       if lead.scene.refusal(streets, move) is not none { continue }
       var scene = copy lead.scene
       _ = scene.play(streets, move) catch _ { panic("the move wasn't refused") }
@@ -185,24 +186,26 @@ fn retrace(trail: [Step], last: Size?) -> List<Move> {
 // otherwise multiply the scenes to search.
 fn fingerprint(streets: Streets, scene: Scene, detail: Detail) -> u64 {
   parade = scene.parade
-  places: List<Spot> = if detail is :exact { parade.spots } else { [parade.front(), parade.back()] }
-  var numbers = parade.letters.map(letter => Int(letter))
-  for spot in places + scene.props.keys() { numbers.push(spot.y * streets.width + spot.x) }
-
-  if scene.policeman is some(Policeman { at, dazed }) {
-    gap = streets.distance(at, parade.back()) else panic("streets join up")
-    match detail {
-      :exact => numbers.append([at.x, at.y, dazed])
-      :rough if parade.letters[0] == 'P' => numbers.push(gap + 1000 * dazed)
-      :rough => numbers.push(min(gap, 3))
+  var hash = mix(0, parade.size())
+  for letter in parade.letters { hash = mix(hash, letter) }
+  for i, spot in parade.spots {
+    if detail is :exact or i == 0 or i == parade.size() - 1 {
+      hash = mix(hash, spot.y * streets.width + spot.x)
     }
   }
 
-  var hash: u64 = 0
-  for number in numbers {
-    hash = (hash ^ u64.wrap(number)) *% 0x9e37_79b9_7f4a_7c15
-    hash ^= hash >> 29
-  }
+  for spot, _ in scene.props { hash = mix(hash, spot.y * streets.width + spot.x) }
 
-  hash
+  Policeman { at, dazed } = scene.policeman else return hash
+  gap = streets.distance(at, parade.back()) else panic("streets join up")
+  match detail {
+    :exact => mix(mix(mix(hash, at.x), at.y), dazed)
+    :rough if parade.letters[0] == 'P' => mix(hash, gap + 1000 * dazed)
+    :rough => mix(hash, min(gap, 3))
+  }
+}
+
+fn mix(hash: u64, number: Int) -> u64 {
+  product = (hash ^ u64.wrap(number)) *% 0x9e37_79b9_7f4a_7c15
+  product ^ (product >> 29)
 }

@@ -1,5 +1,6 @@
 import random
 import ./director
+import ./grid { Spot }
 import ./sketch { moves_of, sketch }
 
 fn play_those_allowed(edit film: Film, moves: [Move]) {

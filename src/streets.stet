@@ -7,16 +7,21 @@ pub type Streets {
   pub readonly site: Spot,
   // Each open spot has a number. The policeman needs distances on every move of every search, so
   // they're worked out once, and looked up by those numbers.
-  numbers: Map<Spot, Size>,
+  open: List<Spot>,
+  numbers: List<List<Size?>>,  // by row, and then by column
   distances: List<List<Int?>>,
 }
 
 pub fn Streets.new(width: Size, height: Size, open: [Spot], site: Spot) -> Streets {
-  var numbers = Map<Spot, Size>()
-  for number, spot in open { numbers[spot] = number }
-  neighbors = open.map(spot => Direction.all.filter_map(way => copy numbers.get(spot.step(way))))
+  var numbers = List.filled(height, List<Size?>.filled(width, none))
+  for number, spot in open { numbers[spot.y][spot.x] = number }
+  neighbors = open.map(spot => Direction.all.filter_map(way => number_at(numbers, spot.step(way))))
   distances = List.filled_by(open.size, number => distances_from(number, neighbors))
-  Streets { width, height, site, numbers, distances }
+  Streets { width, height, site, open: copy open, numbers, distances }
+}
+
+fn number_at(numbers: [List<Size?>], spot: Spot) -> Size? {
+  try (try numbers.get(spot.y)).get(spot.x)
 }
 
 fn distances_from(start: Size, neighbors: [List<Size>]) -> List<Int?> {
@@ -32,9 +37,9 @@ fn distances_from(start: Size, neighbors: [List<Size>]) -> List<Int?> {
   distances
 }
 
-pub fn Streets.is_open(self, spot: Spot) -> Bool { @numbers.has(spot) }
+pub fn Streets.is_open(self, spot: Spot) -> Bool { number_at(@numbers, spot) is not none }
 
-pub fn Streets.open_spots(self) -> List<Spot> { @numbers.keys() }
+pub fn Streets.open_spots(self) -> List<Spot> { @open }
 
 pub fn Streets.exits(self, spot: Spot) -> List<Direction> {
   Direction.all.filter(direction => @is_open(spot.step(direction)))
@@ -45,7 +50,7 @@ pub fn Streets.is_junction(self, spot: Spot) -> Bool { @is_open(spot) and @exits
 
 // The fewest steps between two spots, or none if no alley joins them.
 pub fn Streets.distance(self, from: Spot, to: Spot) -> Int? {
-  @distances[try @numbers.get(from)][try @numbers.get(to)]
+  @distances[try number_at(@numbers, from)][try number_at(@numbers, to)]
 }
 
 // Whether a step to `next` is a step along a shortest way from `from` to `goal`.
