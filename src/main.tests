@@ -366,6 +366,41 @@ test "the owner's sittings beside a parade.sav that isn't a save" with scenarios
   })
 }
 
+test "the owner's sittings with two saves side by side" with scenarios {
+  with_game(() => {
+    write_file("letter.txt", letter)
+    expect_sitting(
+      "--town 1927",
+      ["4e", "save", "n"],
+      last_line: "Move 5. NOON can about-face. 2 pieces to find. Ways on: n",
+      checksum: 0x8abd5631,
+    )
+    expect_refusal("letter.txt", "this isn't a save")
+    expect_sitting(
+      "--town 182 --save other.sav",
+      ["w", "save", "s"],
+      last_line: "Move 2. NOON can about-face. 2 pieces to find. Ways on: s",
+      checksum: 0xa0a4f113,
+    )
+    expect_sitting(
+      "--save parade.sav",
+      ["scores"],
+      last_line: "Finished 0 of 6, in 0 moves.",
+      checksum: 0x98cc12e0,
+    )
+  })
+}
+
+test "a sitting that can't start names its file as it was given" with scenarios {
+  file = each("letter.txt", "saves/other.sav", "parade.sav", "./parade.sav")
+  with_game(() => {
+    for name in ["letter.txt", "saves/other.sav", "parade.sav"] { write_file(name, letter) }
+    played = run_command("--save {file}", input: "save\n")
+    expect played.exit_code == 2 and played.stdout == ""
+    expect played.stderr == "parade: {file}: this isn't a save\n"
+  })
+}
+
 const said_saved = "Saved. To resume, start with --save parade.sav"
 const said_already = "This sitting is already being saved."
 const would_lose = "it has films or bests that would be lost, so move it aside first"
