@@ -611,6 +611,18 @@ test "once the sitting's file is gone, save starts again in parade.sav" with sce
   })
 }
 
+test "once save has moved the sitting to parade.sav, a failure names parade.sav" with scenarios {
+  with_game(() => {
+    sitting = start_command("--town 1927 --save other.sav")
+    _ = ask(sitting, "4e")
+    remove_file("other.sav")
+    expect ask(sitting, "save") == "{said_saved}\n"
+    write_file("parade.sav", "notes\n")
+    expect ask(sitting, "n") == "" and sitting.exit_code() == 2
+    expect sitting.stderr() == has_changed
+  })
+}
+
 test "once the sitting's file is changed, save may refuse, and play goes on unsaved"
     with scenarios {
   (source, reason) = each(("old.sav", would_lose), ("letter.txt", "this isn't a save"))

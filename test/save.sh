@@ -96,6 +96,18 @@ rm shown
 "$PROGRAM" --save parade.sav < /dev/null | tail -n 1 | grep -q '^Move 4\.'
 rm parade.sav
 
+# Once save has moved a sitting to parade.sav, a write that's too large names parade.sav.
+rm shown
+code=0
+{
+  echo 4e; await 'Move 4\.'; rm other.sav
+  echo save; seq 1000 | sed 's/.*/99m/' | tr '\n' ' '
+} | (ulimit -f 64; "$PROGRAM" --town 1927 --save other.sav) > shown 2> error || code=$?
+[ $code = 2 ]
+echo "parade: parade.sav: it's too large" | diff - error
+"$PROGRAM" --save parade.sav < /dev/null | tail -n 1 | grep -q '^Move 4\.'
+rm parade.sav
+
 # A link into a missing folder is refused for that reason, and left alone.
 ln -s no/where parade.sav
 echo save | "$PROGRAM" --town 1 | grep -qx 'Not saved in parade.sav: no such file or folder'
