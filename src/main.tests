@@ -702,3 +702,56 @@ test "save is true to its word, whatever has become of the sitting's file" (
 fn save_at(path: Path) -> Save? {
   save.decode(io.open_to_write(path, create: false).read_all()) catch _ { return none }
 }
+
+type WhichFile = given | parade
+
+// What may happen between moves. None of these ends a sitting.
+type Interlude =
+  | save
+  | remove(WhichFile)
+  | scribble(WhichFile)
+  | restore(WhichFile)
+  | fill_disk
+  | free_disk
+
+test "trouble that ends a sitting names the file that it was last saved in" (
+  interludes: List<Interlude>,
+  tries_a_move: Bool,
+  asks_for_scores: Bool,
+) with scenarios {
+  set_time_limit(120s)
+  given = each("other.sav", "./parade.sav")
+  with_game(() => {
+    // Reel 1 is damaged, so there's trouble ahead even if every write works.
+    write_file(given, save_with_a_bad_route())
+    write_file("backup", save_with_a_bad_route())
+    write_file("letter.txt", letter)
+    sitting = start_command("--save {given} --reel 2")
+    _ = ask(sitting, "m")
+
+    var last_saved_in = given
+    for interlude in interludes {
+      match interlude {
+        :save => if ask(sitting, "save") == "{said_saved}\n" { last_saved_in = "parade.sav" }
+        :remove(file) => remove_file(file.on_disk(given))
+        :scribble(file) => copy_over("letter.txt", file.on_disk(given))
+        :restore(file) => copy_over("backup", file.on_disk(given))
+        :fill_disk => main_host().edit_disk(disk => { disk.free_bytes = 0 })
+        :free_disk => main_host().edit_disk(disk => { disk.free_bytes = 1_000_000 })
+      }
+    }
+
+    if tries_a_move { _ = ask(sitting, "m") }
+    if sitting.exit_code() is none {
+      expect ask(sitting, if asks_for_scores { "scores" } else { "reel 1" }) == ""
+      expect sitting.stderr().ends_with(": reel 1 of town 182 is damaged\n")
+    }
+
+    expect sitting.exit_code() == 2 and sitting.stderr().lines().size == 1
+    expect sitting.stderr().starts_with("parade: {last_saved_in}: ")
+  })
+}
+
+fn WhichFile.on_disk(self, given: Str) -> Str {
+  if self is :given { given.trim_prefix("./") } else { "parade.sav" }
+}
