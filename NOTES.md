@@ -20,6 +20,8 @@
     `save` and its usual rules allow that.
 13. A hint never takes back a move that I could keep, unless the prompter gave up searching. After I
     undo what he asks, his hints get me home.
+14. When trouble with my save ends the sitting, the message names the file that the sitting was last
+    saved in, or the one that it couldn't start with.
 
 ## Other rules that a player would notice
 - A town is finished when the leader is back on the site with every piece.
@@ -57,6 +59,7 @@
   Otherwise it refuses. It never merges the two.
 - A `save` that fails at the last step may leave its whole file in place. Until one works, that
   sitting's `save` may replace it, whatever has been undone since.
+- When `save` fails in a read-only folder, standard error may get an extra line.
 - To `save`, a sitting's file that has become read-only or unreadable has changed, since it couldn't
   be resumed.
 - A save that won't fit in memory is refused as too large.

@@ -29,8 +29,12 @@ const default_save = "parade.sav"
 
 fn main() -> u8 {
   options = cli.read<Options>("parade") catch e { return cli.report(e) }
-  save_file.explaining(() => play(options)) catch problem {
-    io.print_error("parade: {options.save?.text() else default_save}: {problem.reason}")
+
+  // The file that trouble is blamed on. It's kept apart from the SaveFile, since a sitting that has
+  // let go of that can still come upon a damaged reel.
+  var save_name: Text = options.save?.text() else default_save
+  save_file.explaining(() => play(options, edit save_name)) catch problem {
+    io.print_error("parade: {save_name}: {problem.reason}")
     2
   }
 }
@@ -44,7 +48,7 @@ fn first_game(options: Options, saved: Save?) -> Game {
 }
 
 // Nothing is shown until the game that it comes from has been kept.
-fn play(options: Options) -> u8 {
+fn play(options: Options, edit save_name: Text) -> u8 {
   var file = options.save.map(named => save_file.open(named.path()))
   var game = first_game(options, file?.saved)
   keep(edit file, game)
@@ -55,7 +59,10 @@ fn play(options: Options) -> u8 {
     line = input.read_line() catch e { return io.report(2, "parade: {e}") }
     reply = game.respond((line else break).utf8_lossy())
     keep(edit file, game)
-    if reply.wants_save { Console.print(start_saving(edit file, game, edit tried)) }
+    if reply.wants_save {
+      Console.print(start_saving(edit file, edit save_name, game, edit tried))
+    }
+
     print(reply.lines)
     project(reply.finale)
     print(reply.epilogue)
@@ -70,7 +77,12 @@ fn keep(edit file: SaveFile?, game: Game) {
 }
 
 // Returns the line that says how it went. It can't fail, since that would end the sitting.
-fn start_saving(edit file: SaveFile?, game: Game, edit tried: List<Save>) -> Text fails nothing {
+fn start_saving(
+  edit file: SaveFile?,
+  edit save_name: Text,
+  game: Game,
+  edit tried: List<Save>,
+) -> Text fails nothing {
   if file is some(open) and open.can_resume() { return "This sitting is already being saved." }
 
   file = none  // This lets go of a file that has changed, since its lock would be in the way.
@@ -79,6 +91,7 @@ fn start_saving(edit file: SaveFile?, game: Game, edit tried: List<Save>) -> Tex
     return "Not saved in {default_save}: {e.reason}"
   }
 
+  save_name = default_save
   "Saved. To resume, start with --save {default_save}"
 }
 

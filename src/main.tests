@@ -661,20 +661,22 @@ test "save is true to its word, whatever has become of the sitting's file" (
   set_time_limit(120s)
   var game = Game(182, :mews), tried = List<Save>(), backup = copy letter.bytes
   var path: Path = if is_named { "other.sav" } else { default_save }
+  var name = path.display()
   var file: SaveFile? = if is_named { save_file.open(path) } else { none }
   keep(edit file, game)
   for deed in [Deed.save] + deeds + [:save] {
     match deed {
       :save => {
         earlier = save_at(default_save)
-        answer = start_saving(edit file, game, edit tried)
+        answer = start_saving(edit file, edit name, game, edit tried)
         if answer == said_saved { path = default_save }
         if answer == said_saved or answer == said_already {
           expect file is not none and save_at(path) == game.to_save()
         } else {
           // A sitting that was never saved is refused in the same words.
           var no_file: SaveFile? = none, none_tried = List<Save>()
-          expect file is none and answer == start_saving(edit no_file, game, edit none_tried)
+          expect file is none
+            and answer == start_saving(edit no_file, edit name, game, edit none_tried)
         }
 
         if earlier is some(was) {
