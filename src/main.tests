@@ -722,7 +722,26 @@ test "trouble that ends a sitting names the file that it was last saved in" (
   asks_for_scores: Bool,
 ) with scenarios {
   set_time_limit(120s)
-  given = each("other.sav", "./parade.sav")
+  expect_right_name(each("other.sav", "./parade.sav"), interludes, tries_a_move, asks_for_scores)
+}
+
+test "a save that's needless or refused doesn't change which file is named" with scenarios {
+  interludes: List<Interlude> = each(
+    [:save],
+    [:remove(:given), :scribble(:parade), :save],
+    [:scribble(:given), :save, :scribble(:parade), :save],
+  )
+
+  expect_right_name("other.sav", interludes, tries_a_move: true, asks_for_scores: each(false, true))
+}
+
+// Starts with --save `given`, goes through the interludes, and then runs into trouble.
+fn expect_right_name(
+  given: Str,
+  interludes: [Interlude],
+  tries_a_move: Bool,
+  asks_for_scores: Bool,
+) {
   with_game(() => {
     // Reel 1 is damaged, so there's trouble ahead even if every write works.
     write_file(given, save_with_a_bad_route())
