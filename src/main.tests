@@ -71,6 +71,103 @@ fn expect_sitting(arguments: Str, typed: [Str], last_line: Str, checksum: u32) {
   expect crc.crc32(0, played.stdout) == checksum
 }
 
+test "help, look and quit have short forms, and nothing is read after quit" with scenarios {
+  with_game(() => {
+    expect_sitting(
+      "--town 1927 --reel 1",
+      ["help", "4e 4n 12w 2s 2e f", "?", "l", "", "q", "n"],
+      last_line: "╚═*══════════════════════════════════════════════════*═╝",
+      checksum: 0x03dd46fc,
+    )
+  })
+}
+
+test "orders can be typed as words, in either case" with scenarios {
+  with_game(() => {
+    expect_sitting(
+      "--town 1927 --reel 1",
+      [
+        "h",
+        "east EAST East east",
+        "north wait",
+        "undo",
+        "reverse",
+        "about-face",
+        "undo undo undo south",
+        "exit",
+        "n",
+      ],
+      last_line: "╚═*══════════════════════════════════════════════════*═╝",
+      checksum: 0x869ee532,
+    )
+  })
+}
+
+test "a stride stops where there's something to decide, and is undone a step at a time"
+    with scenarios {
+  with_game(() => {
+    expect_sitting(
+      "--town 1927 --reel 1",
+      ["E", "N", "N", "u", "U", "E N"],
+      last_line: "Move 8. NOON can about-face. 2 pieces to find. Ways on: n w",
+      checksum: 0xeaf30bdb,
+    )
+  })
+}
+
+test "each mistake gets its correction, and moves nobody" with scenarios {
+  with_game(() => {
+    expect_sitting(
+      "--town 1927 --reel 1",
+      ["e", "e tuba", "e 100e", "0e", "e3", "reel 0", "reel 7", "reel", "town x", "town", "look"],
+      last_line: "Move 1. NOON can about-face. 2 pieces to find. Ways on: e",
+      checksum: 0x8d0810ff,
+    )
+  })
+}
+
+test "a refused move says why, and drops the rest of its line" with scenarios {
+  with_game(() => {
+    expect_sitting(
+      "--town 1927 --reel 1",
+      ["n e", "w", "4e 4n 5w", "f w", "u"],
+      last_line: "Move 12. NOO can't about-face. 2 pieces to find. Ways on: w",
+      checksum: 0x8a92cef6,
+    )
+  })
+}
+
+test "reels 3 to 5 each show their own town, gags and cards" with scenarios {
+  with_game(() => {
+    expect_sitting(
+      "--town 1 --reel 3",
+      ["4n w", "U", "next", "m", "town 1", "next", "12w s", "U", "scores"],
+      last_line: "Finished 0 of 6, in 0 moves.",
+      checksum: 0xed24d302,
+    )
+  })
+}
+
+test "the last reel closes with THE END, and has no next" with scenarios {
+  route = "5e 4s 2e 4s 4e f 2w 4n 2w 2n 8w 2s 4w 2s 6w f 2e 2n 4e 2n 4e 2s 2e 2s 2w 2s "
+    + "f 2w 2n 2w 6s 2w f 4w 2s 10w f 5e 2n 4e 4n 6w 2n 3e"
+  with_game(() => {
+    expect_sitting(
+      "--town 10 --reel 6",
+      ["next", route, "m", "hint", "next", "scores"],
+      last_line: "Finished 1 of 6, in 136 moves.",
+      checksum: 0x82837dc2,
+    )
+  })
+}
+
+test "a reel past the last is refused by name, before anything is shown" with scenarios {
+  with_game(() => {
+    played = run_command("--town 1927 --reel 7", input: "e\n")
+    expect played.exit_code == 2 and played.stdout == "" and played.stderr.contains("reel")
+  })
+}
+
 test "the owner's sitting without a save" with scenarios {
   with_game(() => {
     expect_sitting(
