@@ -12,61 +12,56 @@
 7. Leaving a reel or the game and coming back gives me exactly the film that I left, with undo back
    to its first frame. Nothing that I do in one reel changes another.
 8. A best is a route that really got me home. It's never lost, and never gets worse.
-9. My save is never left half written, and a file that's refused is never changed.
-10. Once `save` has said that I'm saved, or already being saved, I can quit or kill the game at any
-    moment, and resume where I was.
-11. Typing `save` never moves the parade, and never ends my sitting.
-12. The game never writes over what something else put in my save during the sitting, unless I type
-    `save` and its usual rules allow that.
-13. A hint never takes back a move that I could keep, unless the prompter gave up searching. After I
-    undo what he asks, his hints get me home.
-14. When trouble with my save ends the sitting, the message names the file that the sitting was last
+9. The game never harms a file. It never leaves my save half written, or changes a file that it
+   refuses. Nor does it write over what something else put in my save during the sitting, unless I
+   type `save` and its usual rules allow that.
+10. Typing `save` never moves the parade, and never ends my sitting. Once it has said that I'm
+    saved, or already being saved, I can quit or kill the game at any moment, and resume where I was.
+11. When trouble with my save ends the sitting, the message names the file that the sitting was last
     saved in, or the one that it couldn't start with.
+12. A hint never takes back a move that I could keep, unless the prompter gave up searching. After I
+    undo what he asks, his hints get me home.
 
 ## Other rules that a player would notice
-- A town is finished when the leader is back on the site with every piece.
-- A gag is set off by the marcher that it acts on. It spares one who is already standing on it, and
-  becomes the middle or the last by an about-face or a newcomer. An even parade has no middle.
-- Two manholes side by side take two marchers on one step. A row of three also takes two.
-- The parade marches over a policeman whom it meets head on.
+
+### The town
 - A town isn't dealt if making for the nearest piece finishes it. Only one side of a tie is tried.
-- A word that's made of keys is moves, so `new` marches north, east and west.
 - A bystander takes the lead from where they stand, so nobody else moves on that step.
-- Gags go off only on a marching step, and all of them spare a lone marcher.
-- A step sets off the leader's gag first, then the plank, and then the manhole.
-- After a plank strikes, those behind close ranks. If a plank or a manhole has shortened the parade,
-  and whoever is now last is on a manhole, they fall in too. That happens once in a step, after both
-  have struck.
-- The policeman starts three steps behind, and waits behind a bystander or a marcher. Once the
-  parade has marched over him and passed, he sits out three moves. If he joins and is then lost to
-  a gag, he doesn't come back.
-- A line with a typing mistake is refused whole. A refused move drops the rest of its line, and so
-  does finishing the town.
+- A gag goes off only on a marching step, when the marcher that it acts on steps onto it. So it
+  spares one who is already standing on it, and becomes the middle or the last by an about-face or
+  a newcomer. Every gag spares a lone marcher.
+- A step sets off the leader's gag first, then the plank, and then the manhole. After a plank
+  strikes, those behind close ranks.
+- If a plank or a manhole has shortened the parade, and whoever is now last is on a manhole, they
+  fall in too. That happens once in a step, after both have struck. So two manholes side by side
+  take two marchers on one step, and a row of three also takes two.
+- The policeman starts three steps behind. On each move he walks one step toward the last marcher,
+  by a shortest way, and waits behind a bystander or a marcher. The parade marches over him if it
+  meets him head on, and once it has passed, he sits out three moves. If he joins and is then lost
+  to a gag, he doesn't come back.
+
+### Typing, and what's shown
+- A word that's made of keys is moves, so `new` marches north, east and west.
 - A stride stops at a junction or a dead end, before a bystander or a gag, and after an accident.
-- Each reel of each town has its own film, which starts as NOON. `next`, `reel` and `town` work at
-  any time, except for `next` in the last reel, and show that film as it was left, with no finale.
-  The prompter's route is kept with it.
-- Each arrival home is a finish. The best has the fewest moves, then is unprompted, then is the
-  earliest. A `hint` anywhere but at home marks the film as prompted until its next `restart`.
+- `next`, `reel` and `town` work whether or not the parade is home, and never show a finale.
+- The route that the prompter has worked out is kept with its film. Once the detour that it was for
+  is undone, he forgets it.
 - A count of moves has commas, as in `1,200 moves`. A position has none, as in `at move 1200`.
-- Only `--save FILE` and `save` read or write anything, and FILE is up to date before anything is
-  printed. If it's unreadable, read-only, empty, damaged, not a save or in use, or a write fails,
-  the game exits with 2. `save` gives the same reason instead, and play goes on unsaved. Once it has
-  said `Saved`, `parade.sav` is FILE, so a later write that fails does end the sitting.
-- `save` replaces an earlier save only if nothing is lost: in each of its reels, this sitting's film
-  starts with all of its moves, and this sitting has the same best or one that beats it. A tie by
-  another route doesn't count. A prompted mark and the prompter's route are no loss, as in `restart`.
-  Otherwise it refuses. It never merges the two.
+- The finale leaves out moves that were undone. It pauses between pictures only on a terminal.
+  A caption names every accident, even if that takes it past the edge of the film.
+
+### Saves
+- When `save` asks whether an earlier save would lose anything, a best that only ties it by another
+  route is a loss. A prompted mark and the prompter's route are no loss, as in `restart`. It never
+  merges the two saves.
+- A `save` that fails gives the reason that `--save` would. In a read-only folder, standard error
+  may get an extra line.
 - A `save` that fails at the last step may leave its whole file in place. Until one works, that
   sitting's `save` may replace it, whatever has been undone since.
-- When `save` fails in a read-only folder, standard error may get an extra line.
 - To `save`, a sitting's file that has become read-only or unreadable has changed, since it couldn't
   be resumed.
 - A save that won't fit in memory is refused as too large.
-- A saved reel is checked against the rules when it's visited, or listed by `scores`. Until then,
-  a bad one is carried along as it is, and the other reels can be played.
+- Until a saved reel that breaks the rules is visited or listed, it's carried along as it is, and
+  the other reels can be played.
 - If FILE is a link, the file that it leads to is the save. One that leads to or into a missing
   folder is refused with `no such file or folder`.
-- Once a detour is undone, the prompter forgets the route that he worked out for it.
-- The finale leaves out moves that were undone. It pauses between pictures only on a terminal.
-  A caption names every accident, even if that takes it past the edge of the film.
