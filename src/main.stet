@@ -6,7 +6,7 @@ import ./district { District, Reel }
 import ./finale { Slide }
 import ./game { Game }
 import ./save { Save }
-import ./save_file { SaveFile }
+import ./saving { Saving, explaining }
 import ./screen
 import ./shelf { Place }
 
@@ -24,17 +24,11 @@ Options is cli.Cli {
 // A town that's left to chance gets a number that's easy to pass on.
 const short_seeds = 10_000
 
-// Where a typed `save` puts the sitting.
-const default_save = "parade.sav"
-
 fn main() -> u8 {
   options = cli.read<Options>("parade") catch e { return cli.report(e) }
-
-  // The file that trouble is blamed on. It's kept apart from the SaveFile, since a sitting that has
-  // let go of that can still come upon a damaged reel.
-  var save_name: Text = options.save?.text() else default_save
-  save_file.explaining(() => play(options, edit save_name)) catch problem {
-    io.print_error("parade: {save_name}: {problem.reason}")
+  var saving = Saving()
+  explaining(() => play(options, edit saving)) catch problem {
+    io.print_error("parade: {saving.name}: {problem.reason}")
     2
   }
 }
@@ -48,21 +42,18 @@ fn first_game(options: Options, saved: Save?) -> Game {
 }
 
 // Nothing is shown until the game that it comes from has been kept.
-fn play(options: Options, edit save_name: Text) -> u8 {
-  var file = options.save.map(named => save_file.open(named.path()))
-  var game = first_game(options, file?.saved)
-  keep(edit file, game)
+fn play(options: Options, edit saving: Saving) -> u8 {
+  saved = if options.save is some(file) { saving.open(file.path(), file.text()) } else { none }
+  var game = first_game(options, saved)
+  saving.keep(game)
   print(screen.title() + game.opening_titles())
 
-  var input = io.stdin(), tried = List<Save>()
+  var input = io.stdin()
   loop {
     line = input.read_line() catch e { return io.report(2, "parade: {e}") }
     reply = game.respond((line else break).utf8_lossy())
-    keep(edit file, game)
-    if reply.wants_save {
-      Console.print(start_saving(edit file, edit save_name, game, edit tried))
-    }
-
+    saving.keep(game)
+    if reply.wants_save { Console.print(saving.start(game)) }
     print(reply.lines)
     project(reply.finale)
     print(reply.epilogue)
@@ -70,29 +61,6 @@ fn play(options: Options, edit save_name: Text) -> u8 {
   }
 
   0
-}
-
-fn keep(edit file: SaveFile?, game: Game) {
-  if edit file is some(open) { open.keep(game.to_save()) }
-}
-
-// Returns the line that says how it went. It can't fail, since that would end the sitting.
-fn start_saving(
-  edit file: SaveFile?,
-  edit save_name: Text,
-  game: Game,
-  edit tried: List<Save>,
-) -> Text fails nothing {
-  if file is some(open) and open.can_resume() { return "This sitting is already being saved." }
-
-  file = none  // This lets go of a file that has changed, since its lock would be in the way.
-  latest = game.to_save()
-  file = save_file.explaining(() => save_file.take_over(default_save, latest, edit tried)) catch e {
-    return "Not saved in {default_save}: {e.reason}"
-  }
-
-  save_name = default_save
-  "Saved. To resume, start with --save {default_save}"
 }
 
 fn print(lines: [Text]) {

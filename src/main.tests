@@ -1,11 +1,9 @@
 // These tests run the real main on a simulated machine.
 import crc
-import file_details
 import server/scenarios {
   becomes_true, check_all_or_nothing, main_host, read_file_bytes, remove_file, run_command,
   start_command, write_file,
 }
-import system { FakeDisk }
 import ./command
 import ./director
 
@@ -746,60 +744,6 @@ test "save doesn't lose the film in a restored copy of the sitting's own save" w
     _ = ask(sitting, "2e n")
     expect ask(sitting, "save") == "{said_saved}\n"
   })
-}
-
-// Something that the player does, in the game or to its file from another terminal.
-type Deed = save | move | undo | back_up | copy_back | move_back | scribble | remove | protect
-
-test "save is true to its word, whatever has become of the sitting's file" (
-  is_named: Bool,
-  deeds: List<Deed>,
-) with Fs, Disk, FileInfo, FileControl = FakeDisk.new() {
-  set_time_limit(120s)
-  var game = Game(182, :mews), tried = List<Save>(), backup = copy letter.bytes
-  var path: Path = if is_named { "other.sav" } else { default_save }
-  var name = path.display()
-  var file: SaveFile? = if is_named { save_file.open(path) } else { none }
-  keep(edit file, game)
-  for deed in [Deed.save] + deeds + [:save] {
-    match deed {
-      :save => {
-        earlier = save_at(default_save)
-        answer = start_saving(edit file, edit name, game, edit tried)
-        if answer == said_saved { path = default_save }
-        if answer == said_saved or answer == said_already {
-          expect file is not none and save_at(path) == game.to_save()
-        } else {
-          // A sitting that was never saved is refused in the same words.
-          var no_file: SaveFile? = none, none_tried = List<Save>()
-          expect file is none
-            and answer == start_saving(edit no_file, edit name, game, edit none_tried)
-        }
-
-        if earlier is some(was) {
-          expect save_at(default_save) is some(now) and now.shelf.covers(was.shelf)
-        }
-      }
-      :move | :undo => {
-        _ = game.respond(if deed is :move { "m" } else { "u" })
-        keep(edit file, game) catch _ { return }  // A failed write ends the sitting.
-      }
-      :copy_back => Fs.files[path.display()] = backup
-      :scribble => Fs.files[path.display()] = copy letter.bytes
-      :move_back => {
-        io.save("backup", backup)
-        io.rename("backup", path)
-      }
-      :remove => io.remove(path)
-      :back_up => if io.exists(path) { backup = io.read(path) }
-      :protect => if io.exists(path) { file_details.chmod(path, 0o444) }
-    }
-  }
-}
-
-// What --save would resume, were the file not in use.
-fn save_at(path: Path) -> Save? {
-  save.decode(io.open_to_write(path, create: false).read_all()) catch _ { return none }
 }
 
 type WhichFile = given | parade

@@ -9,6 +9,9 @@ Save is Bytes { is_saved = true }
 
 pub type Flaw = not_a_save | damaged
 
+// The file that a typed `save` puts the sitting in.
+pub const default_save = "parade.sav"
+
 pub const signature = "The Parade Backs Out: a save\n"
 
 pub fn encode(save: Save) -> List<u8> {

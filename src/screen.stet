@@ -6,6 +6,7 @@ import ./film { Film }
 import ./finish { Finish }
 import ./picture
 import ./prompter { Hint }
+import ./save { default_save }
 import ./scene { Refusal }
 
 pub fn title() -> List<Text> {
@@ -53,7 +54,7 @@ pub fn help() -> List<Text> {
     "  look      show the map and its key",
     "  scores    list your best finishes in this town",
     "  replay    watch this reel's best finish again, and see its route",
-    "  save      keep this sitting in parade.sav, from now on",
+    "  save      keep this sitting in {default_save}, from now on",
     "  restart   crank this reel back to its start",
     "  next      go on to the next reel",
     "  reel 3    go to any reel, from 1 to {District.all.size}",
