@@ -1,4 +1,5 @@
 import random
+import ./routes { way_home_in_182 }
 import ./sketch { moves_of, sketch }
 
 fn game_in(word: Str, drawing: Str) -> Game {
@@ -21,6 +22,23 @@ fn crooked_town() -> Game {
 }
 
 fn route(game: Game) -> Text { command.spell(game.film.route()) }
+
+fn present_reel(game: Game) -> Game { Game { ..game, shelf: Shelf {}, backlot: Backlot() } }
+
+// Types lines that have commas between them, and returns the reply to the last.
+fn type_in(edit game: Game, lines: Str) -> Reply {
+  var reply = Reply { lines: [] }
+  for line in lines.split(',') { reply = game.respond(line) }
+  reply
+}
+
+// Types what the prompter says, which comes after his colon.
+fn take_hint(edit game: Game) {
+  before = copy game.film
+  hint = game.respond("hint").lines[0]
+  expect game.film == before
+  _ = game.respond(hint.cut(':').1 else panic("a hint ends with what to type"))
+}
 
 test "a stride follows bends, and stops at a junction and before a bystander" {
   var game = crooked_town()
@@ -120,8 +138,6 @@ test "restart cranks the whole reel back" {
   expect game == crooked_town()
 }
 
-fn present_reel(game: Game) -> Game { Game { ..game, shelf: Shelf {}, backlot: Backlot() } }
-
 test "a reel starts afresh on its first visit, but there's nothing after the last reel" {
   var game = Game(7, :mews)
   _ = game.respond("m")
@@ -158,14 +174,6 @@ test "the finale replays the route that stands, two moves to a picture" {
 
   // It plays when the parade arrives, and not for each later line.
   expect game.respond(each("w", "look", "u")).finale.is_empty()
-}
-
-// Types what the prompter says, which comes after his colon.
-fn take_hint(edit game: Game) {
-  before = copy game.film
-  hint = game.respond("hint").lines[0]
-  expect game.film == before
-  _ = game.respond(hint.cut(':').1 else panic("a hint ends with what to type"))
 }
 
 test "the prompter gets a stuck parade out, by undoing its accident" {
@@ -241,13 +249,9 @@ test "in a real town, the cards tell of every accident and the finale of every m
   }
 }
 
-fn type_in(edit game: Game, lines: [Str]) {
-  for line in lines { _ = game.respond(line) }
-}
-
 test "a film is as it was left, whatever is done in other reels" {
   var game = Game(1927, :mews)
-  type_in(edit game, ["m", "hint", "4e 4n 5w"])
+  _ = type_in(edit game, "m,hint,4e 4n 5w")
   left = copy game
   (away, back) = each(
     ("look", "reel 1"),
@@ -256,18 +260,11 @@ test "a film is as it was left, whatever is done in other reels" {
     ("town 182,w 2s,U", "town 1927"),
   )
 
-  type_in(edit game, away.split(',').list())
+  _ = type_in(edit game, away)
   expect game.respond(back) == Reply { lines: left.opening_titles() }
   expect present_reel(game) == present_reel(left)
   _ = game.respond("99u")
   expect game.film == Game(1927, :mews).film
-}
-
-// Types lines that have commas between them, and returns what's said of the last one's finish.
-fn verdict_after(edit game: Game, lines: Str) -> Text? {
-  var reply = Reply { lines: [] }
-  for line in lines.split(',') { reply = game.respond(line) }
-  copy reply.epilogue.last()
 }
 
 test "the best finish has the fewest moves, and then is unprompted" {
@@ -285,25 +282,23 @@ test "the best finish has the fewest moves, and then is unprompted" {
   )
 
   var game = game_in("NOON", "#&4321$#")
-  expect verdict_after(edit game, lines) == verdict
+  expect type_in(edit game, lines).epilogue.last() == verdict
 }
 
 test "of two finishes that tie, the earlier is kept" {
   var game = game_in("NOON", "#&4321$#")
-  type_in(edit game, ["m e f 2w", "restart", "e m f 2w"])
+  _ = type_in(edit game, "m e f 2w,restart,e m f 2w")
   expect game.best is some(best) and command.spell(best.route) == "m e f 2w"
 }
 
-const way_home_in_182 = "w 2s 10e 2n 2e 2n f 4s f 2w 2s 2w 2n 3w"
-
 test "a best and a hint each belong to their own reel" {
   var game = Game(182, :mews)
-  type_in(edit game, ["hint", "next", "restart", "reel 1"])
-  expect verdict_after(edit game, way_home_in_182) == "A new best: 36 moves (prompted)."
-  expect verdict_after(edit game, "town 1,town 182,u w")
+  _ = type_in(edit game, "hint,next,restart,reel 1")
+  expect type_in(edit game, way_home_in_182).epilogue.last() == "A new best: 36 moves (prompted)."
+  expect type_in(edit game, "town 1,town 182,u w").epilogue.last()
     == "Your best is still 36 moves (prompted)."
-  type_in(edit game, ["restart", "next", "hint", "reel 1"])
-  expect verdict_after(edit game, way_home_in_182) == "A new best: 36 moves."
+  _ = type_in(edit game, "restart,next,hint,reel 1")
+  expect type_in(edit game, way_home_in_182).epilogue.last() == "A new best: 36 moves."
 }
 
 test "replay shows the best's finale and route, and then the present" {
@@ -321,9 +316,9 @@ test "replay shows the best's finale and route, and then the present" {
 
 test "scores lists the present town's reels, and changes nothing" {
   var game = Game(182, :mews)
-  type_in(edit game, ["hint", way_home_in_182, "next"])
+  _ = type_in(edit game, "hint,{way_home_in_182},next")
   _ = game.respond("s 4w 3n f 2e 2s 6w 4n f 6e 2n 4w 4n 2w 2n 2e f 2e 4s 6e 2n 4e 2s 2w f 4w 2n w")
-  type_in(edit game, ["65u", "reel 3", "town 1", "m", "town 182"])
+  _ = type_in(edit game, "65u,reel 3,town 1,m,town 182")
   before = copy game
   expect game.respond("scores") == Reply {
     lines: [
@@ -379,7 +374,7 @@ test "wandering between reels and sittings is like staying in each reel" {
   var game = Game(7, :mews), rng = random.new(each(0..3))
   for _ in 0..12 {
     at = rng.below(places.size)
-    type_in(edit game, ["reel 1", "town {places[at].seed}", "reel {places[at].district.reel()}"])
+    _ = type_in(edit game, "reel 1,town {places[at].seed},reel {places[at].district.reel()}")
     home = "99u {command.spell(solutions[at])}"
     for _ in 0..6 {
       line = [home[..], home[..], "m", "u", "U", "restart", "hint", "replay"][rng.below(8)]

@@ -6,6 +6,7 @@ import server/scenarios {
 }
 import ./command
 import ./director
+import ./routes { way_home_in_182 }
 
 fn with_game(scene: fn()) { scenarios.run(main, autostart: false, scene) }
 
@@ -190,22 +191,13 @@ test "the owner's four sittings with one save" with scenarios {
     )
     expect_sitting(
       "--save parade.sav",
-      ["reel 1", "99u", "w 2s 10e 2n 2e 2n f 4s f 2w 2s 2w 2n 3w", "scores", "town 1927", "4e"],
+      ["reel 1", "99u", way_home_in_182, "scores", "town 1927", "4e"],
       last_line: "Move 4. NOON can about-face. 2 pieces to find. Ways on: n e s",
       checksum: 0x70cd9fe3,
     )
     expect_sitting(
       "--save parade.sav --town 182",
-      [
-        "u w",
-        "restart",
-        "w 2s 10e 2n 2e 2n f 4s f 2w 2s 2w 2n 3w",
-        "hint",
-        "u m w",
-        "restart",
-        "w",
-        "replay",
-      ],
+      ["u w", "restart", way_home_in_182, "hint", "u m w", "restart", "w", "replay"],
       last_line: "Move 1. NOON can about-face. 2 pieces to find. Ways on: n s w",
       checksum: 0x4562bde7,
     )
@@ -390,17 +382,7 @@ test "the owner's sitting that's saved halfway, ignored by the next, and then re
   with_game(() => {
     expect_sitting(
       "--town 182",
-      [
-        "w 2s 10e 2n 2e 2n f 4s f 2w 2s 2w 2n 3w",
-        "town 1927",
-        "4e",
-        "town 182",
-        "next",
-        "s 4w",
-        "save",
-        "3n f",
-        "quit",
-      ],
+      [way_home_in_182, "town 1927", "4e", "town 182", "next", "s 4w", "save", "3n f", "quit"],
       last_line: "╚═*══════════════════════════════════════════════════*═╝",
       checksum: 0x786dadb2,
     )
@@ -499,7 +481,6 @@ test "a sitting that can't start names its file as it was given" with scenarios 
 const said_saved = "Saved. To resume, start with --save parade.sav"
 const said_already = "This sitting is already being saved."
 const would_lose = "it has films or bests that would be lost, so move it aside first"
-const way_home = "w 2s 10e 2n 2e 2n f 4s f 2w 2s 2w 2n 3w"
 
 // The sitting goes on as if `save` hadn't been typed, and the file is left as it is.
 fn expect_not_saved(typed: Str, reason: Str) {
@@ -532,8 +513,8 @@ test "save doesn't lose an earlier save's film or best" with scenarios {
   (earlier, typed) = each(
     ("next\ns", "w"),
     ("w 2s", "w"),
-    ("{way_home}\nrestart", "w"),
-    ("{way_home}\nrestart", "hint\n{way_home}"),
+    ("{way_home_in_182}\nrestart", "w"),
+    ("{way_home_in_182}\nrestart", "hint\n{way_home_in_182}"),
   )
 
   with_game(() => {
@@ -544,8 +525,8 @@ test "save doesn't lose an earlier save's film or best" with scenarios {
 
 test "save replaces an earlier save whose film and best it has bettered" with scenarios {
   with_game(() => {
-    _ = run_command("--save parade.sav --town 182", input: "hint\n{way_home}\n9u\n")
-    expect run_command("--town 182", input: "{way_home}\nsave\n").stdout.lines().last()
+    _ = run_command("--save parade.sav --town 182", input: "hint\n{way_home_in_182}\n9u\n")
+    expect run_command("--town 182", input: "{way_home_in_182}\nsave\n").stdout.lines().last()
       == said_saved
     shown = run_command("--save parade.sav", input: "scores\n").stdout
     expect shown.contains("Reel 1: best 36 moves; home\n")
@@ -666,7 +647,7 @@ test "a save that's refused isn't held, and save works once it's out of the way"
 
 test "a sitting changes nothing on the disk until save is typed" with scenarios {
   with_game(() => {
-    _ = run_command("--town 182", input: "{way_home}\nnext\nscores\nsave now\nquit\n")
+    _ = run_command("--town 182", input: "{way_home_in_182}\nnext\nscores\nsave now\nquit\n")
     expect main_host().edit_disk(disk => disk.changes_tried) == 0
   })
 }
@@ -676,7 +657,7 @@ const has_changed = "parade: parade.sav: it has changed since it was read\n"
 test "a file that's copied over the save during a sitting is left alone" with scenarios {
   (options, source) = (each("", "--save parade.sav"), each("old.sav", "letter.txt"))
   with_game(() => {
-    _ = run_command("--town 182 --save old.sav", input: "{way_home}\n")
+    _ = run_command("--town 182 --save old.sav", input: "{way_home_in_182}\n")
     write_file("letter.txt", letter)
     sitting = start_command("--town 5 {options}")
     _ = ask(sitting, "save")
@@ -722,7 +703,7 @@ test "once the sitting's file is changed, save may refuse, and play goes on unsa
     with scenarios {
   (source, reason) = each(("old.sav", would_lose), ("letter.txt", "this isn't a save"))
   with_game(() => {
-    _ = run_command("--town 182 --save old.sav", input: "{way_home}\n")
+    _ = run_command("--town 182 --save old.sav", input: "{way_home_in_182}\n")
     write_file("letter.txt", letter)
     sitting = start_command("--town 5 --save parade.sav")
     _ = ask(sitting, "look")
