@@ -62,7 +62,7 @@ test "on a terminal, the finale takes its time" with scenarios {
   })
 }
 
-// The owner's transcripts are up to 120 KB each, so all but their last lines are given as a CRC-32.
+// A transcript can be 120 KB, so all but its last line is given as a CRC-32.
 fn expect_sitting(arguments: Str, typed: [Str], last_line: Str, checksum: u32) {
   played = run_command(arguments, input: typed.map(line => "{line}\n").join(""))
   expect played.exit_code == 0 and played.stderr == ""
@@ -167,7 +167,7 @@ test "a reel past the last is refused by name, before anything is shown" with sc
   })
 }
 
-test "the owner's sitting without a save" with scenarios {
+test "without a save, each reel keeps its film while the player is in another" with scenarios {
   with_game(() => {
     expect_sitting(
       "--town 1927",
@@ -181,7 +181,7 @@ test "the owner's sitting without a save" with scenarios {
   })
 }
 
-test "the owner's four sittings with one save" with scenarios {
+test "films, bests and prompted marks carry over from one sitting to the next" with scenarios {
   with_game(() => {
     expect_sitting(
       "--save parade.sav --town 182",
@@ -225,7 +225,7 @@ const long_way_round =
     + "4s 6e 2s 8w 2n 2e 4n 4w 4s 2w f 2n 4w 2s 2e f n 4e 2n 4w f e 2s 4w 2s 2e f n 4e 4s 2w f "
     + "3n 4e 4s 2e 4n 2e 2n f w 4s 2w 4n 4w 2n 4w f e 6s 2w f 3n 4e 4s 2w 2s 4e 2s 6e"
 
-test "the owner's hints, which each ask for the fewest undos" with scenarios {
+test "a hint asks for the fewest undos, however few or many that is" with scenarios {
   set_time_limit(120s)
   with_game(() => {
     expect_sitting(
@@ -235,16 +235,31 @@ test "the owner's hints, which each ask for the fewest undos" with scenarios {
       checksum: 0xf9b9bdc1,
     )
     expect_sitting(
-      "--town 4627",
-      ["2e f w 2s 3e f 2n 4e 2n 6e f 4w 2s 2e 2s 8w 2n", "hint", "hint"],
-      last_line: "{crank_back} 2u",
-      checksum: 0x0f378641,
-    )
-    expect_sitting(
       "--town 24 --reel 6",
       [long_way_round, "hint"],
       last_line: "{crank_back} 8u",
       checksum: 0xca96259b,
+    )
+    expect_sitting(
+      "--town 7",
+      [
+        "m 5e 2s 2e 2n 2e 4n f 2s 2w 2n 8w 2s 10e 6n 2w f 2s 2w 2n 8w 2s 8e 2n 8w 2s 2e 2s 6e",
+        "hint",
+      ],
+      last_line: "{crank_back} 52u",
+      checksum: 0x4dc93a27,
+    )
+  })
+}
+
+test "a hint is the same when it's asked again, even after a visit to another reel" with scenarios {
+  set_time_limit(120s)
+  with_game(() => {
+    expect_sitting(
+      "--town 4627",
+      ["2e f w 2s 3e f 2n 4e 2n 6e f 4w 2s 2e 2s 8w 2n", "hint", "hint"],
+      last_line: "{crank_back} 2u",
+      checksum: 0x0f378641,
     )
     expect_sitting(
       "--town 18 --reel 2",
@@ -258,15 +273,12 @@ test "the owner's hints, which each ask for the fewest undos" with scenarios {
       last_line: "{crank_back} 6u",
       checksum: 0x1cc4d718,
     )
-    expect_sitting(
-      "--town 7",
-      [
-        "m 5e 2s 2e 2n 2e 4n f 2s 2w 2n 8w 2s 10e 6n 2w f 2s 2w 2n 8w 2s 8e 2n 8w 2s 2e 2s 6e",
-        "hint",
-      ],
-      last_line: "{crank_back} 52u",
-      checksum: 0x4dc93a27,
-    )
+  })
+}
+
+test "a hint in a later sitting still asks for the fewest undos" with scenarios {
+  set_time_limit(120s)
+  with_game(() => {
     expect_sitting(
       "--town 20 --save parade.sav",
       ["2n m 2n 8e 2s 6w", "hint"],
@@ -377,8 +389,7 @@ test "a save is whole after a kill, a power cut or a disk fault at any point" wi
 
 const letter = "Bring the tuba on Sunday.\n"
 
-test "the owner's sitting that's saved halfway, ignored by the next, and then resumed"
-    with scenarios {
+test "save keeps every reel of a sitting, and only --save resumes it" with scenarios {
   with_game(() => {
     expect_sitting(
       "--town 182",
@@ -401,7 +412,7 @@ test "the owner's sitting that's saved halfway, ignored by the next, and then re
   })
 }
 
-test "the owner's sitting that's saved in place of an earlier save" with scenarios {
+test "save replaces a save that was never played in, and keeps the later moves too" with scenarios {
   with_game(() => {
     expect_sitting(
       "--town 7 --save parade.sav",
@@ -424,7 +435,7 @@ test "the owner's sitting that's saved in place of an earlier save" with scenari
   })
 }
 
-test "the owner's sittings beside a parade.sav that isn't a save" with scenarios {
+test "a parade.sav that isn't a save is left alone, and play goes on" with scenarios {
   with_game(() => {
     write_file("parade.sav", letter)
     expect_sitting(
@@ -443,7 +454,7 @@ test "the owner's sittings beside a parade.sav that isn't a save" with scenarios
   })
 }
 
-test "the owner's sittings with two saves side by side" with scenarios {
+test "sittings that are saved side by side keep to their own files" with scenarios {
   with_game(() => {
     write_file("letter.txt", letter)
     expect_sitting(
