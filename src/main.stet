@@ -24,7 +24,7 @@ Options is cli.Cli {
 // A town that's left to chance gets a number that's easy to pass on.
 const short_seeds = 10_000
 
-fn main() -> u8 {
+pub fn main() -> u8 {
   options = cli.read<Options>("parade") catch e { return cli.report(e) }
   var saving = Saving()
   explaining(() => play(options, edit saving)) catch problem {

@@ -1,9 +1,6 @@
 import file_details
 import system { FakeDisk }
-
-const letter = "Bring the tuba on Sunday.\n"
-const said_saved = "Saved. To resume, start with --save parade.sav"
-const said_already = "This sitting is already being saved."
+import ./sitting { letter, said_already, said_saved }
 
 // Something that the player does, in the game or to its file from another terminal.
 type Deed = save | move | undo | back_up | copy_back | move_back | scribble | remove | protect
