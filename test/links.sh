@@ -14,9 +14,10 @@ expect_refusal() {
       before=$(ls -AFR)
       said=$(
         echo save | "$PROGRAM" --town 1 | tail -n 1
-        "$PROGRAM" --town 1 --save parade.sav < /dev/null 2>&1 || echo "exit $?"
+        "$PROGRAM" --town 1 --save parade.sav < /dev/null 2>&1 > ../shown || echo "exit $?"
       )
       [ "$said" = "$due" ] || { echo "a link to $target got: $said"; exit 1; }
+      [ ! -s ../shown ]
       [ "$(readlink parade.sav)" = "$first_hop" ]
       [ "$(ls -AFR)" = "$before" ]
       rm parade.sav

@@ -1,6 +1,7 @@
 #!/bin/sh
 set -e
 # Plays the built program, $PROGRAM, in an empty folder.
+. "$(dirname "$0")/helpers.sh"
 
 # Every reel can be played to its finale by typing what the prompter says.
 for reel in 1 2 3 4 5 6; do
@@ -19,13 +20,12 @@ done
 
 # A film of 99,000 moves cranks all the way back.
 "$PROGRAM" --town 1 --reel 6 < /dev/null | tail -n 14 > opening
-{ seq 1000 | sed 's/.*/99m/' | tr '\n' ' '; echo; seq 1000 | sed 's/.*/99u/' | tr '\n' ' '; } > typed
+{ long_line m; long_line u; } > typed
 "$PROGRAM" --town 1 --reel 6 < typed > shown
 grep -q '^Move 99000\.' shown
 tail -n 14 shown | cmp - opening
 
 # Marking time for 99,000 moves in a lost town costs no more undos than those moves.
-{ echo '6e n f 5w 2s 4e 4s 6e f 4w 4n 8w 2s 2e'; seq 1000 | sed 's/.*/99m/' | tr '\n' ' '; } > typed
-printf '\nhint\n' >> typed
+{ echo '6e n f 5w 2s 4e 4s 6e f 4w 4n 8w 2s 2e'; long_line m; echo hint; } > typed
 "$PROGRAM" --town 1007 < typed | tail -n 1 | sed 's/.*: //' > undos
 cat typed undos | "$PROGRAM" --town 1007 | tail -n 1 | grep -q '^Move 42\.'

@@ -1,11 +1,21 @@
 #!/bin/sh
 set -e
 # Tries the built program's saves, $PROGRAM --save, on a real disk.
+. "$(dirname "$0")/helpers.sh"
 
-# A film of 99,000 moves cranks all the way back in a later sitting.
+# Waits until the sitting that's writing to `shown` has printed a line that starts with $1.
+await() {
+  for _ in $(seq 600); do
+    if grep -qs "^$1" shown; then return; fi
+    sleep 0.1
+  done
+  exit 1
+}
+
+# A film of 99,000 moves cranks all the way back in a later sitting, by a line with no newline.
 "$PROGRAM" --town 1 --reel 6 < /dev/null | tail -n 14 > opening
-seq 1000 | sed 's/.*/99m/' | tr '\n' ' ' | "$PROGRAM" --save long --town 1 --reel 6 > /dev/null
-seq 1000 | sed 's/.*/99u/' | tr '\n' ' ' | "$PROGRAM" --save long > shown
+long_line m | "$PROGRAM" --save long --town 1 --reel 6 > /dev/null
+long_line u | tr -d '\n' | "$PROGRAM" --save long > shown
 grep -q '^Move 99000\.' shown
 tail -n 14 shown | cmp - opening
 
@@ -31,19 +41,9 @@ for file in pipe . /dev/zero; do
   grep -qF "parade: $file: " error
 done
 
-# So is the game's own output.
-{
-  code=0
-  echo e | timeout 20 "$PROGRAM" --town 1927 --save /dev/stdout 2> error || code=$?
-  echo $code > code
-} | cat > shown
-[ "$(cat code)" = 2 ]
-[ ! -s shown ]
-grep -qF 'parade: /dev/stdout: ' error
-
 # The same film is saved halfway through a sitting, and then replaced by one that goes further.
 for moves in 99000 99001; do
-  { seq 1000 | sed 's/.*/99m/' | tr '\n' ' '; [ $moves = 99000 ] || echo m; printf '\nsave\n'; } \
+  { long_line m; [ $moves = 99000 ] || echo m; echo save; } \
     | "$PROGRAM" --town 1 --reel 6 | tail -n 1 | grep -q '^Saved\.'
   "$PROGRAM" --save parade.sav < /dev/null | tail -n 1 | grep -q "^Move $moves\."
 done
@@ -65,15 +65,6 @@ printf 'save\nm\n' | STET_MEMORY=200M "$PROGRAM" --town 1 > shown
 grep -qx "Not saved in parade.sav: it's too large" shown
 grep -q '^Move 1\.' shown
 rm parade.sav
-
-# Waits until the sitting that's writing to `shown` has printed a line that starts with $1.
-await() {
-  for _ in $(seq 600); do
-    if grep -qs "^$1" shown; then return; fi
-    sleep 0.1
-  done
-  exit 1
-}
 
 # A save may be touched and read during a sitting, but one that's copied over it is left alone.
 echo w | "$PROGRAM" --town 182 --save old.sav > /dev/null
@@ -101,19 +92,9 @@ rm shown
 code=0
 {
   echo 4e; await 'Move 4\.'; rm other.sav
-  echo save; seq 1000 | sed 's/.*/99m/' | tr '\n' ' '
+  echo save; long_line m
 } | (ulimit -f 64; "$PROGRAM" --town 1927 --save other.sav) > shown 2> error || code=$?
 [ $code = 2 ]
 echo "parade: parade.sav: it's too large" | diff - error
 "$PROGRAM" --save parade.sav < /dev/null | tail -n 1 | grep -q '^Move 4\.'
-rm parade.sav
-
-# A link into a missing folder is refused for that reason, and left alone.
-ln -s no/where parade.sav
-echo save | "$PROGRAM" --town 1 | grep -qx 'Not saved in parade.sav: no such file or folder'
-code=0
-"$PROGRAM" --save parade.sav < /dev/null 2> error || code=$?
-[ $code = 2 ]
-grep -qx 'parade: parade.sav: no such file or folder' error
-[ "$(readlink parade.sav)" = no/where ]
 rm parade.sav

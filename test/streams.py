@@ -12,7 +12,7 @@ def socket_pair():
     return [end.detach() for end in socket.socketpair()]
 
 
-# Returns the exit code and all that was printed, with `stream` joined to a new channel.
+# Returns the exit code and the lines of stdout and stderr, with `stream` joined to a new channel.
 def play(options, stream, new_channel):
     ours, theirs = new_channel()
     if stream == "stdin" and new_channel is os.pipe:
@@ -25,13 +25,14 @@ def play(options, stream, new_channel):
     if stream == "stdin":
         os.write(ours, typed)
 
-    printed = b"".join(filter(None, game.communicate(typed if game.stdin else None)))
+    printed = dict(zip(["stdout", "stderr"], game.communicate(typed if game.stdin else None)))
     if stream != "stdin":
         os.write(theirs, b"\0")
-        while not printed.endswith(b"\0"):
-            printed += os.read(ours, 4096)
+        printed[stream] = b""
+        while not printed[stream].endswith(b"\0"):
+            printed[stream] += os.read(ours, 4096)
 
-    return game.returncode, printed.decode().rstrip("\0").splitlines()
+    return game.returncode, *(text.decode().rstrip("\0").splitlines() for text in printed.values())
 
 
 for new_channel, reason in [
@@ -42,11 +43,12 @@ for new_channel, reason in [
     for number, stream in enumerate(["stdin", "stdout", "stderr"]):
         for name in [f"/dev/{stream}", f"/dev/fd/{number}"]:
             case = (new_channel.__name__, name)
-            code, lines = play(["--save", name], stream, new_channel)
-            assert (code, lines) == (2, [f"parade: {name}: {reason}"]), (case, code, lines)
+            ending = play(["--save", name], stream, new_channel)
+            assert ending == (2, [], [f"parade: {name}: {reason}"]), (case, ending)
 
             os.symlink(name, "parade.sav")
-            code, lines = play([], stream, new_channel)
+            code, shown, errors = play([], stream, new_channel)
+            lines = shown + errors
             refusals = [line for line in lines if line.startswith("Not saved in parade.sav: ")]
             assert code == 0 and len(refusals) == 1, (case, code, lines)
             os.remove("parade.sav")
