@@ -16,8 +16,7 @@ import ./screen { Standing }
 import ./shelf { Can, Kept, Place, Shelf, Unsound }
 
 pub type Game {
-  seed: Int,
-  district: District,
+  place: Place,
   film: Film,
   prompter: Prompter,
   is_prompted: Bool = false,  // A hint has been given since the last restart.
@@ -35,57 +34,37 @@ pub data Reply {
   is_over: Bool = false,
 }
 
+// A sitting with nothing on its shelf.
 pub fn Game.new(seed: Int, district: District) -> Game {
-  claim result.seed == seed and result.district == district and result.is_fresh()
+  claim result.place == Place { seed, district } and result.has_resumed(Shelf {})
 
-  town = director.make_town(seed, district)
-  Game { seed, district, film: Film(town.streets, town.opening), prompter: Prompter(town.solution) }
-}
-
-// No move has been made in the town that the seed gives.
-pub spec fn Game.is_fresh(self) -> Bool {
-  town = director.make_town(@seed, @district)
-  @film.frames.is_empty()
-    and identical(@film.now, town.opening)
-    and identical(@film.streets, town.streets)
+  Game.resume(Shelf {}, Place { seed, district }) catch _ { panic("an empty can is sound") }
 }
 
 // Takes a film down from the shelf. It fails with Unsound.
 pub fn Game.resume(take shelf: Shelf, place: Place, take backlot: Backlot = Backlot()) -> Game {
   claim if succeeds {
-    result.place() == place and result.has_resumed(old shelf) and identical(result.shelf, old shelf)
+    result.place == place and result.has_resumed(old shelf) and identical(result.shelf, old shelf)
   }
 
-  Place { seed, district } = place
   town = backlot.town_at(place)
   can = shelf.can_at(place)
   film = can.develop(town) else fail Unsound { place }
   prompter = Prompter(town.solution, can.rewrite)
-  Game {
-    seed,
-    district,
-    film,
-    prompter,
-    is_prompted: can.is_prompted,
-    best: can.best,
-    shelf,
-    backlot,
-  }
+  Game { place, film, prompter, is_prompted: can.is_prompted, best: can.best, shelf, backlot }
 }
 
 // The game is in the town that its seed gives, with what the shelf had for this reel.
 pub spec fn Game.has_resumed(self, shelf: Shelf) -> Bool {
-  town = director.make_town(@seed, @district)
-  can = shelf.can_at(@place())
+  town = director.make_town(@place.seed, @place.district)
+  can = shelf.can_at(@place)
   @film.is_of(town.streets, town.opening, can.route)
     and @is_prompted == can.is_prompted
     and @best == can.best
 }
 
-fn Game.place(self) -> Place { Place { seed: @seed, district: @district } }
-
 pub spec fn Game.kept_at(self, place: Place) -> Kept {
-  if place != @place() { return @shelf.kept_at(place) }
+  if place != @place { return @shelf.kept_at(place) }
   Kept { route: @film.frames.map(frame => frame.move), is_prompted: @is_prompted, best: @best }
 }
 
@@ -94,7 +73,7 @@ fn Game.packed(self) -> Shelf {
   claim every place: Place { identical(result.kept_at(place), @kept_at(place)) }
 
   var shelf = copy @shelf
-  shelf.cans[@place()] = Can {
+  shelf.cans[@place] = Can {
     route: @film.route(),
     rewrite: @prompter.rewrite(),
     is_prompted: @is_prompted,
@@ -105,22 +84,27 @@ fn Game.packed(self) -> Shelf {
 }
 
 pub fn Game.to_save(self) -> Save {
-  claim result.last_shown == @place()
+  claim result.last_shown == @place
   claim every place: Place { identical(result.shelf.kept_at(place), @kept_at(place)) }
 
-  Save { last_shown: @place(), shelf: @packed() }
+  Save { last_shown: @place, shelf: @packed() }
 }
 
 // Only `next`, `reel` and `town` lead to another town, and they find it as it was left.
 pub spec fn Game.is_where_asked(self, before: Game, typed: Command) -> Bool {
-  reel = before.district.reel()
+  reel = before.place.district.reel()
   match typed {
     :next if reel == District.all.size => identical(self, before)
-    :next => @seed == before.seed and @district.reel() == reel + 1 and @has_resumed(before.packed())
-    :reel(number) =>
-      @seed == before.seed and @district.reel() == number and @has_resumed(before.packed())
-    :town(seed) => @seed == seed and @district == before.district and @has_resumed(before.packed())
-    else => @seed == before.seed and @district == before.district
+    :next => @place.seed == before.place.seed
+      and @place.district.reel() == reel + 1
+      and @has_resumed(before.packed())
+    :reel(number) => @place.seed == before.place.seed
+      and @place.district.reel() == number
+      and @has_resumed(before.packed())
+    :town(seed) => @place.seed == seed
+      and @place.district == before.place.district
+      and @has_resumed(before.packed())
+    else => @place == before.place
   }
 }
 
@@ -128,7 +112,7 @@ pub spec fn Game.is_where_asked(self, before: Game, typed: Command) -> Bool {
 pub spec fn Game.spares_other_reels(self, before: Game, typed: Command) -> Bool {
   every place: Place {
     identical(@kept_at(place), before.kept_at(place))
-      or (place == before.place() and typed is :orders(_) | :hint | :restart)
+      or (place == before.place and typed is :orders(_) | :hint | :restart)
   }
 }
 
@@ -138,7 +122,7 @@ pub spec fn Game.keeps_bests(self, before: Game) -> Bool {
     (was, now) = (before.kept_at(place), @kept_at(place))
     now.best == was.best
       or (is_same_or_better(now.best, was.best)
-        and place == @place()
+        and place == @place
         and @film.is_finished()
         and now.best is some(best)
         and best.route == now.route
@@ -163,7 +147,9 @@ pub spec fn Game.has_noted_hints(self, before: Game, typed: Command) -> Bool {
 }
 
 pub fn Game.opening_titles(self) -> List<Text> {
-  screen.reel_card(@seed, @district) + screen.legend(@district) + screen.view(@film)
+  screen.reel_card(@place.seed, @place.district)
+    + screen.legend(@place.district)
+    + screen.view(@film)
 }
 
 // It fails with Unsound if it would show a bad can from a save.
@@ -193,7 +179,9 @@ pub fn Game.respond(edit self, line: Str) -> Reply {
 
   // Unless it's a replay, the finale is of this film, and comes when the parade gets home.
   claim if succeeds and not result.finale.is_empty() and not (command.parse(line) returns :replay) {
-    @film.is_finished() and result.finale == finale(@film, @district) and @has_counted_finish()
+    @film.is_finished()
+      and result.finale == finale(@film, @place.district)
+      and @has_counted_finish()
   }
 
   // A parade that's already home can get there again on a line that starts by undoing.
@@ -226,14 +214,14 @@ fn Game.obey(edit self, typed: Command) -> Reply {
 
   lines = match typed {
     :orders(orders) => return @carry_out(orders)
-    :look => screen.legend(@district) + screen.view(@film)
+    :look => screen.legend(@place.district) + screen.view(@film)
     :help => screen.help()
     :hint if @film.is_finished() => ["The prompter has gone home."]
     :hint => {
       @is_prompted = true
       [screen.whisper(@prompter.hint(@film))]
     }
-    :scores => screen.scores(@seed, @standings())
+    :scores => screen.scores(@place.seed, @standings())
     :replay => return @replay()
     :save => return Reply { lines: [], wants_save: true }
     :restart => {
@@ -242,8 +230,8 @@ fn Game.obey(edit self, typed: Command) -> Reply {
       @opening_titles()
     }
     :next => @go_on()
-    :reel(reel) => @go_to(@seed, District.all[reel - 1])
-    :town(seed) => @go_to(seed, @district)
+    :reel(reel) => @go_to(Place { ..@place, district: District.all[reel - 1] })
+    :town(seed) => @go_to(Place { ..@place, seed })
     :quit => cards.card(["Please take your hats with you."])
   }
 
@@ -254,7 +242,7 @@ fn Game.standings(edit self) -> List<Standing> {
   shelf = @packed()
   var standings = List<Standing>()
   for district in District.all {
-    place = Place { seed: @seed, district }
+    place = Place { ..@place, district }
     can = shelf.can_at(place)
     film = can.develop(@backlot.town_at(place)) else fail Unsound { place }
     standings.push(Standing { best: can.best, moves: can.route.size, is_home: film.is_finished() })
@@ -267,29 +255,29 @@ fn Game.replay(self) -> Reply {
   claim result.finale.is_empty() == (@best is none)
   claim if @best is some(best) {
     film_of(@film.streets, @film.opening(), best.route) is some(film)
-      and result.finale == finale(film, @district)
+      and result.finale == finale(film, @place.district)
   }
 
   best = @best else return Reply { lines: ["This reel has no finish to replay yet."] }
   film = film_of(@film.streets, @film.scene_after(0), best.route) else panic("a best gets home")
   Reply {
     lines: [],
-    finale: finale(film, @district),
+    finale: finale(film, @place.district),
     epilogue: ["Route: {command.spell(best.route)}"] + screen.view(@film),
   }
 }
 
 fn Game.go_on(edit self) -> List<Text> {
-  district = District.all.get(Int(@district) + 1)
+  district = District.all.get(Int(@place.district) + 1)
     else return ["That was the last reel. For another town, type its number, as in: town 1927"]
 
-  @go_to(@seed, district)
+  @go_to(Place { ..@place, district })
 }
 
-fn Game.go_to(edit self, seed: Int, district: District) -> List<Text> {
+fn Game.go_to(edit self, destination: Place) -> List<Text> {
   claim every place: Place { identical(@kept_at(place), (old self).kept_at(place)) }
 
-  self = Game.resume(@packed(), Place { seed, district }, copy @backlot)
+  self = Game.resume(@packed(), destination, copy @backlot)
   @opening_titles()
 }
 
@@ -302,7 +290,9 @@ fn Game.carry_out(edit self, orders: [Order]) -> Reply {
   claim is_same_town(@film, old @film)
   claim @keeps_bests(old self)
   claim if not result.finale.is_empty() {
-    @film.is_finished() and result.finale == finale(@film, @district) and @has_counted_finish()
+    @film.is_finished()
+      and result.finale == finale(@film, @place.district)
+      and @has_counted_finish()
   }
 
   claim if @film.is_finished()
@@ -322,8 +312,12 @@ fn Game.carry_out(edit self, orders: [Order]) -> Reply {
     }
 
     if @film.is_finished() {
-      epilogue: List<Text> = [screen.onward(@district), @record_finish()]
-      return Reply { lines: lines + screen.view(@film), finale: finale(@film, @district), epilogue }
+      epilogue: List<Text> = [screen.onward(@place.district), @record_finish()]
+      return Reply {
+        lines: lines + screen.view(@film),
+        finale: finale(@film, @place.district),
+        epilogue,
+      }
     }
   }
 
@@ -366,7 +360,7 @@ fn Game.play(edit self, move: Move, edit lines: List<Text>) -> List<Event> {
 
   claim is_same_town(@film, old @film)
 
-  cue = @seed % 1000 + @film.frames.size
+  cue = @place.seed % 1000 + @film.frames.size
   events = @film.play(move)
   for i, event in events { lines.append(cards.announce(event, cue + i)) }
   if move is :march(_) and @film.now.is_stuck(@film.streets) {

@@ -4,7 +4,8 @@ import ./sketch { moves_of, sketch }
 
 fn game_in(word: Str, drawing: Str) -> Game {
   town = sketch(word, drawing)
-  Game { seed: 0, district: :mews, film: Film(town.streets, town.scene), prompter: Prompter([]) }
+  place = Place { seed: 0, district: :mews }
+  Game { place, film: Film(town.streets, town.scene), prompter: Prompter([]) }
 }
 
 fn crooked_town() -> Game {
@@ -142,13 +143,13 @@ test "a reel starts afresh on its first visit, but there's nothing after the las
   var game = Game(7, :mews)
   _ = game.respond("m")
   _ = game.respond("town 8")
-  expect present_reel(game) == Game(8, :mews)
+  expect present_reel(game) == present_reel(Game(8, :mews))
   _ = game.respond("next")
-  expect present_reel(game) == Game(8, :hotel_row)
+  expect present_reel(game) == present_reel(Game(8, :hotel_row))
   _ = game.respond("reel 6")
   _ = game.respond("m")
   expect game.respond("next").lines[0].starts_with("That was the last reel.")
-  expect game.district == :bakery and route(game) == "m"
+  expect game.place.district == :bakery and route(game) == "m"
 }
 
 test "any line at all gets an answer" (lines: List<Text>) {
