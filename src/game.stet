@@ -2,26 +2,29 @@
 import ./backlot { Backlot }
 import ./cards
 import ./command { Command, Mistake, Order }
-import ./cutting { cut_of, has_obeyed, is_same_town, one_undo }
-import ./director
+import ./cutting {
+  cut_of, has_counted_finish, has_noted_hints, has_obeyed, has_resumed, is_same_town,
+  is_where_asked, keeps_bests, kept_at, one_undo, spares_other_reels,
+}
 import ./district { District }
 import ./film { Film, Frame, film_of }
 import ./finale { Slide, finale }
-import ./finish { Finish, is_same_or_better }
+import ./finish { Finish }
 import ./grid { Direction }
 import ./prompter { Prompter }
 import ./save { Save }
 import ./scene { Event, Move, Refusal }
 import ./screen { Standing }
-import ./shelf { Can, Kept, Place, Shelf, Unsound }
+import ./shelf { Can, Place, Shelf, Unsound }
 
+// The fields that can be read from outside are those that cutting.stet speaks of.
 pub type Game {
-  place: Place,
-  film: Film,
+  pub readonly place: Place,
+  pub readonly film: Film,
+  pub readonly is_prompted: Bool = false,  // A hint has been given since the last restart.
+  pub readonly best: Finish? = none,
+  pub readonly shelf: Shelf = Shelf {},  // Its can for the present reel is out of date.
   prompter: Prompter,
-  is_prompted: Bool = false,  // A hint has been given since the last restart.
-  best: Finish? = none,
-  shelf: Shelf = Shelf {},  // Its can for the present reel is out of date.
   backlot: Backlot = Backlot(),
 }
 
@@ -36,7 +39,8 @@ pub data Reply {
 
 // A sitting with nothing on its shelf.
 pub fn Game.new(seed: Int, district: District) -> Game {
-  claim result.place == Place { seed, district } and result.has_resumed(Shelf {})
+  claim result.place == Place { seed, district }
+    and has_resumed(result, Shelf {}.kept_at(result.place))
 
   Game.resume(Shelf {}, Place { seed, district }) catch _ { panic("an empty can is sound") }
 }
@@ -44,7 +48,9 @@ pub fn Game.new(seed: Int, district: District) -> Game {
 // Takes a film down from the shelf. It fails with Unsound.
 pub fn Game.resume(take shelf: Shelf, place: Place, take backlot: Backlot = Backlot()) -> Game {
   claim if succeeds {
-    result.place == place and result.has_resumed(old shelf) and identical(result.shelf, old shelf)
+    result.place == place
+      and has_resumed(result, (old shelf).kept_at(place))
+      and identical(result.shelf, old shelf)
   }
 
   town = backlot.town_at(place)
@@ -54,23 +60,9 @@ pub fn Game.resume(take shelf: Shelf, place: Place, take backlot: Backlot = Back
   Game { place, film, prompter, is_prompted: can.is_prompted, best: can.best, shelf, backlot }
 }
 
-// The game is in the town that its seed gives, with what the shelf had for this reel.
-pub spec fn Game.has_resumed(self, shelf: Shelf) -> Bool {
-  town = director.make_town(@place.seed, @place.district)
-  can = shelf.can_at(@place)
-  @film.is_of(town.streets, town.opening, can.route)
-    and @is_prompted == can.is_prompted
-    and @best == can.best
-}
-
-pub spec fn Game.kept_at(self, place: Place) -> Kept {
-  if place != @place { return @shelf.kept_at(place) }
-  Kept { route: @film.frames.map(frame => frame.move), is_prompted: @is_prompted, best: @best }
-}
-
 // The shelf, with the present film put back on it.
 fn Game.packed(self) -> Shelf {
-  claim every place: Place { identical(result.kept_at(place), @kept_at(place)) }
+  claim every place: Place { identical(result.kept_at(place), kept_at(self, place)) }
 
   var shelf = copy @shelf
   shelf.cans[@place] = Can {
@@ -85,65 +77,9 @@ fn Game.packed(self) -> Shelf {
 
 pub fn Game.to_save(self) -> Save {
   claim result.last_shown == @place
-  claim every place: Place { identical(result.shelf.kept_at(place), @kept_at(place)) }
+  claim every place: Place { identical(result.shelf.kept_at(place), kept_at(self, place)) }
 
   Save { last_shown: @place, shelf: @packed() }
-}
-
-// Only `next`, `reel` and `town` lead to another town, and they find it as it was left.
-pub spec fn Game.is_where_asked(self, before: Game, typed: Command) -> Bool {
-  reel = before.place.district.reel()
-  match typed {
-    :next if reel == District.all.size => identical(self, before)
-    :next => @place.seed == before.place.seed
-      and @place.district.reel() == reel + 1
-      and @has_resumed(before.packed())
-    :reel(number) => @place.seed == before.place.seed
-      and @place.district.reel() == number
-      and @has_resumed(before.packed())
-    :town(seed) => @place.seed == seed
-      and @place.district == before.place.district
-      and @has_resumed(before.packed())
-    else => @place == before.place
-  }
-}
-
-// Only moves, hints and restarts change what's kept of a reel, and only of the present one.
-pub spec fn Game.spares_other_reels(self, before: Game, typed: Command) -> Bool {
-  every place: Place {
-    identical(@kept_at(place), before.kept_at(place))
-      or (place == before.place and typed is :orders(_) | :hint | :restart)
-  }
-}
-
-// No reel's best gets worse, and a new one is the present film's route, which has got home.
-pub spec fn Game.keeps_bests(self, before: Game) -> Bool {
-  every place: Place {
-    (was, now) = (before.kept_at(place), @kept_at(place))
-    now.best == was.best
-      or (is_same_or_better(now.best, was.best)
-        and place == @place
-        and @film.is_finished()
-        and now.best is some(best)
-        and best.route == now.route
-        and best.is_prompted == @is_prompted)
-  }
-}
-
-// The best is at least as good as the present film.
-pub spec fn Game.has_counted_finish(self) -> Bool {
-  best = @best else return false
-  best.route.size < @film.frames.size
-    or (best.route.size == @film.frames.size and (@is_prompted or not best.is_prompted))
-}
-
-pub spec fn Game.has_noted_hints(self, before: Game, typed: Command) -> Bool {
-  match typed {
-    :hint => @is_prompted == (before.is_prompted or not before.film.is_finished())
-    :restart => not @is_prompted
-    :next | :reel(_) | :town(_) => true
-    else => @is_prompted == before.is_prompted
-  }
 }
 
 pub fn Game.opening_titles(self) -> List<Text> {
@@ -157,14 +93,14 @@ pub fn Game.respond(edit self, line: Str) -> Reply {
   spec was = cut_of(old @film)
   claim if command.parse(line) fails _ { identical(self, old self) }
   claim if command.parse(line) returns typed { has_obeyed(old @film, typed, @film) }
-  claim if succeeds and command.parse(line) returns typed { @is_where_asked(old self, typed) }
-  claim if command.parse(line) returns typed { @spares_other_reels(old self, typed) }
-  claim if command.parse(line) returns typed { @has_noted_hints(old self, typed) }
+  claim if succeeds and command.parse(line) returns typed { is_where_asked(old self, typed, self) }
+  claim if command.parse(line) returns typed { spares_other_reels(old self, typed, self) }
+  claim if command.parse(line) returns typed { has_noted_hints(old self, typed, self) }
   claim if command.parse(line) returns :save {
     succeeds and result.wants_save and not result.is_over and identical(self, old self)
   }
 
-  claim @keeps_bests(old self)
+  claim keeps_bests(old self, self)
   claim if line == "u" { identical(cut_of(@film), was.before_last_move()) } by {
     // A line of one undo is just that undo.
     one_undo(was, old @film.streets, :undo)
@@ -181,7 +117,7 @@ pub fn Game.respond(edit self, line: Str) -> Reply {
   claim if succeeds and not result.finale.is_empty() and not (command.parse(line) returns :replay) {
     @film.is_finished()
       and result.finale == finale(@film, @place.district)
-      and @has_counted_finish()
+      and has_counted_finish(self)
   }
 
   // A parade that's already home can get there again on a line that starts by undoing.
@@ -196,20 +132,15 @@ pub fn Game.respond(edit self, line: Str) -> Reply {
 }
 
 fn Game.obey(edit self, typed: Command) -> Reply {
-  // Nothing moves unless the player moves it.
-  claim if typed is :look | :help | :hint | :scores | :replay | :save | :quit {
-    identical(@film, old @film)
-  }
-
   claim if typed is :save {
     succeeds and result.wants_save and not result.is_over and identical(self, old self)
   }
 
   claim has_obeyed(old @film, typed, @film)
-  claim if succeeds { @is_where_asked(old self, typed) }
-  claim @spares_other_reels(old self, typed)
-  claim @has_noted_hints(old self, typed)
-  claim @keeps_bests(old self)
+  claim if succeeds { is_where_asked(old self, typed, self) }
+  claim spares_other_reels(old self, typed, self)
+  claim has_noted_hints(old self, typed, self)
+  claim keeps_bests(old self, self)
   claim if fails { typed is :next | :reel(_) | :town(_) | :scores }
 
   lines = match typed {
@@ -275,7 +206,7 @@ fn Game.go_on(edit self) -> List<Text> {
 }
 
 fn Game.go_to(edit self, destination: Place) -> List<Text> {
-  claim every place: Place { identical(@kept_at(place), (old self).kept_at(place)) }
+  claim every place: Place { identical(kept_at(self, place), kept_at(old self, place)) }
 
   self = Game.resume(@packed(), destination, copy @backlot)
   @opening_titles()
@@ -288,11 +219,11 @@ fn Game.carry_out(edit self, orders: [Order]) -> Reply {
   spec has_no_stride = orders.all(order => order is not :stride(_))
   claim if has_no_stride { identical(cut_of(@film), due) }
   claim is_same_town(@film, old @film)
-  claim @keeps_bests(old self)
+  claim keeps_bests(old self, self)
   claim if not result.finale.is_empty() {
     @film.is_finished()
       and result.finale == finale(@film, @place.district)
-      and @has_counted_finish()
+      and has_counted_finish(self)
   }
 
   claim if @film.is_finished()

@@ -1,6 +1,7 @@
 import random
 import ./routes { way_home_in_182 }
 import ./sketch { moves_of, sketch }
+import ./director
 
 fn game_in(word: Str, drawing: Str) -> Game {
   town = sketch(word, drawing)
