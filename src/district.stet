@@ -17,6 +17,11 @@ pub type Reel = Int where 1 <= it <= District.all.size
 
 pub fn District.reel(self) -> Reel { Int(self) + 1 }
 
+// Returns none for the last reel.
+pub fn District.next(self) -> District? { District.all.get(Int(self) + 1) }
+
+pub fn District.is_last(self) -> Bool { @next() is none }
+
 pub fn District.gags(self) -> List<Gag> {
   match self {
     :mews | :hotel_row => [:manhole, :door]

@@ -78,8 +78,7 @@ fn on_film(streets: Streets, scene: Scene, caption: Str) -> List<Text> {
 
 fn closing_titles(film: Film, district: District) -> List<Text> {
   accidents = new_words(film.frames).size.with_noun("accident", "accidents")
-  is_last = district.reel() == District.all.size
-  words = ["", if is_last { "T H E   E N D" } else { "END OF REEL {district.reel()}" }]
+  words = ["", if district.is_last() { "T H E   E N D" } else { "END OF REEL {district.reel()}" }]
   score = "~ {film.frames.size.with_noun("move", "moves")} and {accidents} ~"
   cards.card(bandstand(Piece.all[..district.pieces], film.now.parade.word()) + words + [score])
 }

@@ -199,7 +199,7 @@ fn Game.replay(self) -> Reply {
 }
 
 fn Game.go_on(edit self) -> List<Text> {
-  district = District.all.get(Int(@place.district) + 1)
+  district = @place.district.next()
     else return ["That was the last reel. For another town, type its number, as in: town 1927"]
 
   @go_to(Place { ..@place, district })

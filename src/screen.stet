@@ -84,7 +84,7 @@ fn status(film: Film) -> Text {
 
 // It follows the closing card of an arrival, but not of a replay.
 pub fn onward(district: District) -> Text {
-  if district.reel() == District.all.size {
+  if district.is_last() {
     "Type town and a number for another town."
   } else {
     "Type next for the next reel."
