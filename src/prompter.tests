@@ -1,7 +1,10 @@
 import random
 import ./director
 import ./grid { Spot }
+import ./scene { Policeman }
+import ./search { find_route }
 import ./sketch { moves_of, sketch }
+import ./town { finishes }
 
 fn play_those_allowed(edit film: Film, moves: [Move]) {
   for move in moves {
