@@ -67,7 +67,7 @@ fn Game.packed(self) -> Shelf {
   var shelf = copy @shelf
   shelf.cans[@place] = Can {
     route: @film.route(),
-    rewrite: @prompter.rewrite(),
+    rewrite: copy @prompter.rewrite,
     is_prompted: @is_prompted,
     best: copy @best,
   }

@@ -8,40 +8,41 @@ import ./streets { Streets }
 
 pub type Hint = play(List<Move>) | undo(Size)
 
-// The script's first `borrowed` moves are the player's own, which he doesn't recommend.
-pub type Prompter { solution: List<Move>, script: List<Move>, borrowed: Size = 0 }
+pub type Prompter { solution: List<Move>, pub readonly rewrite: Rewrite? }
 
-// A script that isn't the town's own. It's kept with its film, since a new search on each return
-// might choose another way each time, and lead the player in circles.
+// A script that isn't the town's own. Its first `borrowed` moves are the player's, which he doesn't
+// recommend. It's kept with its film, since a new search on each return might choose another way
+// each time, and lead the player in circles.
 pub data Rewrite { script: List<Move>, borrowed: Size }
 
-pub fn Prompter.new(take solution: List<Move>, rewrite: Rewrite? = none) -> Prompter {
-  Rewrite { script, borrowed } = rewrite else return Prompter { solution, script: solution }
-  Prompter { solution, script, borrowed }
+pub fn Prompter.new(take solution: List<Move>, take rewrite: Rewrite? = none) -> Prompter {
+  Prompter { solution, rewrite }
 }
 
-pub fn Prompter.rewrite(self) -> Rewrite? {
-  if @borrowed == 0 { none } else { Rewrite { script: copy @script, borrowed: @borrowed } }
+fn Prompter.script(self) -> [Move] {
+  if @rewrite is some(rewrite) { rewrite.script } else { @solution }
 }
 
 // The next few moves or, if he finds no way on, how many to undo to reach the last scene with one.
 pub fn Prompter.hint(edit self, film: Film, patience: Size = usual_patience) -> Hint {
   route = film.route()
-  if not route.starts_with(@script[..@borrowed]) { self = Prompter(@solution) }
-  if last_way_out(film, @agreed(route), patience) is some(WayOut { moment, rest }) {
-    @script = route[..moment] + rest
-    @borrowed = moment
+  if @rewrite is some(Rewrite { script, borrowed }) and not route.starts_with(script[..borrowed]) {
+    @rewrite = none
   }
 
-  agreed = @agreed(route)
+  if last_way_out(film, moves_agreed(route, @script()), patience) is some(WayOut { moment, rest }) {
+    @rewrite = Rewrite { script: route[..moment] + rest, borrowed: moment }
+  }
+
+  agreed = moves_agreed(route, @script())
   if agreed < route.size { return :undo(route.size - agreed) }
-  :play(next_bit(film.streets, film.now, @script[agreed..]))
+  :play(next_bit(film.streets, film.now, @script()[agreed..]))
 }
 
 // How many moves the route makes before it leaves the script.
-fn Prompter.agreed(self, route: [Move]) -> Size {
+fn moves_agreed(route: [Move], script: [Move]) -> Size {
   var agreed = 0
-  while agreed < route.size and @script.get(agreed) == route[agreed] { agreed += 1 }
+  while agreed < route.size and script.get(agreed) == route[agreed] { agreed += 1 }
   agreed
 }
 
