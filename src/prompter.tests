@@ -2,7 +2,7 @@ import random
 import ./director
 import ./grid { Spot }
 import ./scene { Policeman }
-import ./search { find_route }
+import ./search { way_out_between }
 import ./sketch { moves_of, sketch }
 import ./town { finishes }
 
@@ -10,6 +10,11 @@ fn play_those_allowed(edit film: Film, moves: [Move]) {
   for move in moves {
     _ = film.play(move) catch _ { continue }
   }
+}
+
+// A way to finish from the film's present scene, if a search of `usual_patience` scenes finds one.
+fn way_on(film: Film) -> List<Move>? {
+  way_out_between(film, film.frames.size, film.frames.size, 2 * usual_patience)?.rest
 }
 
 test "hints that were asked during a detour are forgotten once it's undone" (
@@ -90,7 +95,7 @@ test "in a town that's too small to try his patience, he finds a way out if ther
   var film = Film(town.streets, town.scene)
   play_those_allowed(edit film, moves)
   has_way_out = can_be_finished(film.streets, film.now)
-  expect (find_route(film.streets, film.now, usual_patience) is not none) == has_way_out
+  expect (way_on(film) is not none) == has_way_out
   if film.frames.is_empty() { return }
   expect (last_way_out(film, 0, usual_patience)?.moment == film.frames.size) == has_way_out
 }
@@ -148,8 +153,8 @@ test "in a small town, he asks for the fewest undos that get the parade home" (
       """,
   )
 
-  solution = find_route(town.streets, town.scene, usual_patience) else return
   var film = Film(town.streets, town.scene)
+  solution = way_on(film) else return
   wander(edit film, seed, moves)
   expect_fewest_undos(solution, film)
 }

@@ -35,22 +35,32 @@ pub spec fn WayOut.is_real(self, film: Film) -> Bool {
 pub fn last_way_out(film: Film, known: Size, patience: Size) -> WayOut? {
   claim if result is some(way) { way.moment > known and way.is_real(film) }
 
-  rough = search_back(film, known, :rough, patience)
-  way = try (search_back(film, rough?.moment else known, :exact, patience) else rough)
+  way = try way_out_between(film, known + 1, film.frames.size, patience)
   if way.moment == film.frames.size { return way }
 
   // The moves that are to be undone have steered that route, so he looks for one afresh.
-  rest = find_route(film.streets, film.scene_after(way.moment), patience / 4) else return way
-  WayOut { moment: way.moment, rest }
+  way_out_between(film, way.moment, way.moment, patience / 2) else way
 }
 
-// Searches from the present, and then from each earlier moment. All that a lost scene leads to is
-// lost too, so no search goes where an earlier one has been.
-fn search_back(film: Film, known: Size, detail: Detail, patience: Size) -> WayOut? {
-  claim if result is some(way) { way.moment > known and way.is_real(film) }
+// The latest way out from the moments `first` to `last`. A rough pass goes first, and then an exact
+// one tries the moments that are later than any that it found.
+pub fn way_out_between(film: Film, first: Size, last: Size, patience: Size) -> WayOut? {
+  require last <= film.frames.size
+  claim if result is some(way) { first <= way.moment <= last and way.is_real(film) }
+
+  rough = search_back(film, first, last, :rough, patience)
+  first_in_doubt = if rough is some(way) { way.moment + 1 } else { first }
+  search_back(film, first_in_doubt, last, :exact, patience) else rough
+}
+
+// One pass, which searches from the last moment, and then from each earlier one. All that a lost
+// scene leads to is lost too, so no search goes where an earlier one has been.
+fn search_back(film: Film, first: Size, last: Size, detail: Detail, patience: Size) -> WayOut? {
+  require last <= film.frames.size
+  claim if result is some(way) { first <= way.moment <= last and way.is_real(film) }
 
   var seen = Set<u64>()
-  for moment in reverse known + 1..film.frames.size + 1 {
+  for moment in reverse first..last + 1 {
     if seen.size >= patience { break }
     scene = film.scene_after(moment)
     mark = fingerprint(film.streets, scene, detail)
@@ -63,18 +73,6 @@ fn search_back(film: Film, known: Size, detail: Detail, patience: Size) -> WayOu
     }
 
     seen.add(mark)
-  }
-
-  none
-}
-
-// It only misses a route by reaching the limit, and one that it returns is real.
-pub fn find_route(streets: Streets, from: Scene, limit: Size) -> List<Move>? {
-  claim if result is some(route) { finishes(streets, from, route) }
-
-  for detail in Detail.all {
-    var seen = Set<u64>()
-    if search(streets, from, detail, edit seen, limit) is some(route) { return route }
   }
 
   none
