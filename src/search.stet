@@ -5,11 +5,22 @@ import ./scene { Move, Policeman, Scene }
 import ./streets { Streets }
 import ./town { finishes }
 
-// How many scenes he looks at in each pass back through the film.
-pub const usual_patience = 500_000
+// He never gives up before a pass has looked at this many scenes, as README.md promises. More would
+// slow the hardest hints, which slow/hard_hints.py holds to ten seconds.
+const scenes_promised = 250_000
+
+// The most scenes that a pass looks at. It's twice the promise, since one search only gets half.
+pub const usual_patience = 2 * scenes_promised
 
 // The search prefers a scene with one more piece, unless that took this many more moves.
 const piece_worth = 50
+
+// The policeman starts this many steps behind, and only gains when the parade halts. So a rough
+// search bets that it makes no difference how much further back he is.
+const safe_gap = 3
+
+// No town has this many spots, so a gap and a daze can share one number without being confused.
+const beyond_any_gap = 1000
 
 const every_move: List<Move> = Direction.all.map(way => Move.march(way)) + [:about_face, :mark_time]
 
@@ -38,7 +49,8 @@ pub fn last_way_out(film: Film, known: Size, patience: Size) -> WayOut? {
   way = try way_out_between(film, known + 1, film.frames.size, patience)
   if way.moment == film.frames.size { return way }
 
-  // The moves that are to be undone have steered that route, so he looks for one afresh.
+  // The moves that are to be undone have steered that route, so he looks for one afresh. He has a
+  // route to fall back on, so that's only worth half of the usual wait.
   way_out_between(film, way.moment, way.moment, patience / 2) else way
 }
 
@@ -146,8 +158,8 @@ fn fingerprint(streets: Streets, scene: Scene, detail: Detail) -> u64 {
   gap = streets.distance(at, parade.back()) else panic("streets join up")
   match detail {
     :exact => mix(mix(mix(hash, at.x), at.y), dazed)
-    :rough if parade.letters[0] == 'P' => mix(hash, gap + 1000 * dazed)
-    :rough => mix(hash, min(gap, 3))
+    :rough if parade.letters[0] == 'P' => mix(hash, gap + beyond_any_gap * dazed)
+    :rough => mix(hash, min(gap, safe_gap))
   }
 }
 
