@@ -83,24 +83,36 @@ pub fn HeldFile.would_reopen(self, path: Path) -> Bool {
 
 // `path` is the one that was held.
 pub fn HeldFile.write(edit self, path: Path, contents: [u8]) {
-  if @file is not none and not @is_intact(path) { fail io.error(path, :changed) }
+  if @file is none { @create(path, contents) } else { @replace(path, contents) }
+}
 
-  target = if @file is none { where_to_create(path) } else { file_details.resolve_link(path) }
+// If two sittings both found the file missing, only one gets to create it.
+fn HeldFile.create(edit self, path: Path, contents: [u8]) {
+  // A link that may not be followed has already failed in `hold`, so one that's denied here leads
+  // into a missing folder.
+  target = file_details.resolve_link(path) catch io.Error { reason: :denied, .. } {
+    fail io.error(path, :missing)
+  }
+
+  // A link to the missing folder itself couldn't reach a file of that name.
+  if target.display().ends_with("/") { fail io.error(path, :missing) }
+  @put(path, target, contents, overwrite: :nothing)
+}
+
+fn HeldFile.replace(edit self, path: Path, contents: [u8]) {
+  if not @is_intact(path) { fail io.error(path, :changed) }
+  @put(path, file_details.resolve_link(path), contents, overwrite: :writable)
+}
+
+// Puts a new version at `target`, which is where the path leads, and holds it.
+fn HeldFile.put(edit self, path: Path, target: Path, contents: [u8], overwrite: Overwrite) {
   name = target.name() else fail io.error(path, :invalid)
   folder = match FileInfo.open_parent(target, :manage) {
     :ok(folder) => folder
     :failed(reason) => fail io.error(path, reason)
   }
 
-  // If two sittings both found the file missing, only one gets to create it.
-  handle = start_draft(
-    folder,
-    name.bytes,
-    if @file is none { :nothing } else { :writable },
-  ) catch reason {
-    fail io.error(path, reason)
-  }
-
+  handle = start_draft(folder, name.bytes, overwrite) catch reason { fail io.error(path, reason) }
   draft = io.File.of(handle, path.display())
   publish(draft, contents) catch e {
     _ = Disk.unlink(draft.handle)
@@ -109,18 +121,6 @@ pub fn HeldFile.write(edit self, path: Path, contents: [u8]) {
 
   self = HeldFile { file: draft, contents: copy contents }
   io.sync_parent(target)
-}
-
-// Where a path leads, once `hold` has found it missing. A link that may not be followed fails
-// there, so one that's denied here leads into a missing folder.
-fn where_to_create(path: Path) -> Path {
-  target = file_details.resolve_link(path) catch io.Error { reason: :denied, .. } {
-    fail io.error(path, :missing)
-  }
-
-  // A link to the missing folder itself couldn't reach a file of that name.
-  if target.display().ends_with("/") { fail io.error(path, :missing) }
-  target
 }
 
 fn start_draft(folder: OpenFile, name: [u8], overwrite: Overwrite) -> OpenFile {
