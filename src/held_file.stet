@@ -36,7 +36,10 @@ fn is_at(file: io.File, path: Path) -> Bool {
   io.stat(path) is some(there) and there.is_same_file(file.stat())
 }
 
-// Returns none if the file is missing.
+// The file doesn't start with the signature that was asked for.
+pub data Unsigned {}
+
+// Returns none if the file is missing. It fails with Unsigned before anything is decoded.
 pub fn HeldFile.read<T: Copy + Owned, E: Copy>(
   edit self,
   signature: [u8],
@@ -56,14 +59,14 @@ pub fn HeldFile.read<T: Copy + Owned, E: Copy>(
   decoded
 }
 
-// A file that lacks the signature may be huge or endless, so it's read no further, and comes back
-// empty. Only a regular file is read at all, since a pipe or a terminal would wait for input.
+// A file that lacks the signature may be huge or endless, so it's read no further. Only a
+// regular file is read at all, since a pipe or a terminal would wait for input.
 fn read_signed(file: io.File, signature: [u8]) -> List<u8> {
   match file.stat().kind {
     :pipe | :socket => fail file.error(:not_file)
     :file if file.read_exact(0, signature.size) is some(start) and start == signature =>
       file.read_all()
-    else => []
+    else => fail Unsigned {}
   }
 }
 

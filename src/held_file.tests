@@ -25,7 +25,7 @@ test "a file stays held as it's rewritten, and its neighbors are free" {
 test "a file that starts wrongly isn't read" {
   io.save("a", "a letter")
   var held = hold("a")
-  expect held.read(each("a save", "a letter and more"), as_text) == ""
+  expect held.read(each("a save", "a letter and more"), as_text) fails Unsigned {}
 }
 
 expect hold("new/") fails io.Error { reason: :is_folder, .. }

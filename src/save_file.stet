@@ -1,13 +1,13 @@
 // The file that a sitting is saved in.
-import ./held_file { HeldFile }
-import ./save { Save }
+import ./held_file { HeldFile, Unsigned }
+import ./save { Flaw, Save }
 
 // `saved` is what the file holds, or none until a missing file has been created.
 pub type SaveFile { path: Path, file: HeldFile, pub readonly saved: Save? }
 
 pub fn open(path: Path) -> SaveFile {
   var file = held_file.hold(path)
-  saved = file.read(save.signature, save.decode)
+  saved = file.read(save.signature, save.decode) catch Unsigned(_) { fail Flaw.not_a_save }
   SaveFile { path, file, saved }
 }
 
