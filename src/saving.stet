@@ -34,6 +34,15 @@ pub fn Saving.keep(edit self, game: Game) {
 // Obeys a typed `save`, and returns the line that says how it went. It can't fail, since that would
 // end the sitting.
 pub fn Saving.start(edit self, game: Game) -> Text fails nothing {
+  // Nothing is written over a film or a best, unless it's from one of this sitting's own attempts.
+  claim before SaveFile.keep(held, written) {
+    if held.saved is some(earlier) and not (old @tried).has(earlier) {
+      every place: Place {
+        written.shelf.kept_at(place).loses_nothing_of(earlier.shelf.kept_at(place))
+      }
+    }
+  }
+
   if @file is some(file) and file.can_resume() { return "This sitting is already being saved." }
 
   @file = none  // This lets go of a file that has changed, since its lock would be in the way.
@@ -50,15 +59,6 @@ pub data WouldLose {}
 // Moves the sitting to the default file, in place of any earlier save that it covers.
 fn Saving.take_over(edit self, take latest: Save) {
   claim if succeeds { @file is some(file) and file.saved == old latest }
-
-  // Nothing is written over a film or a best, unless it's from one of this sitting's own attempts.
-  claim before SaveFile.keep(held, written) {
-    if held.saved is some(earlier) and not (old @tried).has(earlier) {
-      every place: Place {
-        written.shelf.kept_at(place).loses_nothing_of(earlier.shelf.kept_at(place))
-      }
-    }
-  }
 
   var file = save_file.open(default_save)
   if file.saved is some(earlier) and not @tried.has(earlier) {
