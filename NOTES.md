@@ -54,8 +54,8 @@
 - When `save` asks whether an earlier save would lose anything, a best that only ties it by another
   route is a loss. A prompted mark and the prompter's route are no loss, as in `restart`. It never
   merges the two saves.
-- A `save` that fails gives the reason that `--save` would. In a read-only folder, standard error
-  may get an extra line.
+- For a file that `--save` would refuse, `save` gives the same reason. When it fails in a read-only
+  folder, standard error may get an extra line.
 - A `save` that fails at the last step may leave its whole file in place. Until one works, that
   sitting's `save` may replace it, whatever has been undone since.
 - To `save`, a sitting's file that has become read-only or unreadable has changed, since it couldn't
